@@ -1,0 +1,17 @@
+# Notes
+
+## Open questions about the spec
+- **What does the player know about the beams?** The spec says only that they're hidden, but a trial
+  can't prove much without some rule. Here each board rests on one beam, every beam passes under
+  every tread, and the player is told that, and how many beams there are.
+- **How long is a stride, a short run or an afternoon?** The spec gives no numbers. README.md has
+  the ones that were chosen.
+- **Does a single creak lose the night?** Here it does, since the climb is meant to be silent.
+
+## Rules that must always hold
+1. The count that I hear is exact: one creak for each step that puts both my feet on one beam.
+2. The beams never move. The stairs that I climb at night are the ones that I studied.
+3. My notebook calls a pair of boards safe, or creaky, only when my trials prove it.
+4. Every staircase has a silent climb that my legs can manage.
+5. I get to bed unheard exactly when my climb is whole, within my stride, and never creaks.
+6. I get just the trials that I was promised, and a line that's refused costs me nothing.
