@@ -47,6 +47,24 @@ pub fn Step.is_within_stride(self) -> Bool {
   }
 }
 
+// Returns the steps that lead up from this board, nearest tread first.
+pub fn Board.steps_up(self, treads: Size) -> List<Step> {
+  claim every step in result {
+    step.from == self and @tread < step.to.tread <= treads and can_reach(self, step.to)
+  }
+
+  claim result.is_empty() == (@tread >= treads)
+
+  if @tread >= treads { return [] }
+  nearby = [
+    Step { from: self, to: Board { tread: @tread + 1, side: :left } },
+    Step { from: self, to: Board { tread: @tread + 1, side: :middle } },
+    Step { from: self, to: Board { tread: @tread + 1, side: :right } },
+    Step { from: self, to: Board { tread: @tread + 2, side: @side } },
+  ]
+  nearby.filter(step => step.to.tread <= treads and step.is_within_stride())
+}
+
 // Feet take turns, so each board makes a step with the one after it.
 pub fn steps_along(boards: [Board]) -> List<Step> {
   claim result.size == max(boards.size - 1, 0)

@@ -32,3 +32,9 @@ test "a climb goes up from the hall to the landing" {
   expect check_climb(helpers.boards("2M 5M 7M"), 7) fails :out_of_stride(_)
   expect check_climb(helpers.boards("2M 4M 6M 8M"), 7) fails :no_such_board(_)
 }
+
+test "the steps up from a board stop at the top tread" {
+  expect helpers.board("3L").steps_up(7).map(step => step.to) == helpers.boards("4L 4M 5L")
+  expect helpers.board("6M").steps_up(7).map(step => step.to) == helpers.boards("7L 7M 7R")
+  expect helpers.board("7R").steps_up(7).is_empty()
+}
