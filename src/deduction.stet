@@ -1,0 +1,186 @@
+// Works out how the beams could lie, from nothing but the trials.
+//
+// There are too many layouts to try each one. But a step spans at most three treads, so the rest
+// of a staircase only depends on the last two treads below it, and on how many of each trial's
+// creaks are still unexplained. Layouts that agree on those are merged into one Guess. A sweep up
+// the stairs extends each guess by a tread at a time, and a sweep down drops those that led
+// nowhere.
+import ./beams { Frame, Row, is_layout, no_row, row_at, shares_beam }
+import ./stride { Step, Tread, can_reach }
+
+part proofs/deduction
+
+// A run, and the total that was heard.
+pub data Trial { steps: List<Step>, creaks: Size } where steps.all(step => step.is_within_stride())
+
+// The rows of one tread and of the two below it.
+pub data Window { two_below: Row, one_below: Row, top: Row }
+
+// Says whether a step creaks, if its upper tread is the top of this window.
+pub fn Window.creaks(self, step: Step) -> Bool {
+  (low, high) = if step.from.tread < step.to.tread {
+    (step.from, step.to)
+  } else {
+    (step.to, step.from)
+  }
+
+  low_row = if high.tread - low.tread == 1 { @one_below } else { @two_below }
+  low_row.under(low.side) == @top.under(high.side)
+}
+
+// `unexplained` has, for each trial, the creaks that would have to come from higher up.
+data Guess { one_below: Row, top: Row, unexplained: List<Int> }
+
+// One way to extend a guess by a tread.
+data Link { from: Guess, to: Guess }
+
+// Returns the windows that each tread has in some layout that fits the trials.
+pub fn possible_windows(frame: Frame, treads: Size, trials: [Trial]) -> List<Set<Window>> {
+  claim result.size == treads
+
+  // No layout that fits the trials is ever ruled out.
+  claim every layout: List<Row> {
+    if is_layout(layout, frame, treads) and explains(layout, trials) {
+      every i in 0..treads { result[i].has(window_at(layout, i + 1)) }
+    }
+  }
+
+  sweep_down(sweep_up(frame, treads, trials))
+}
+
+fn sweep_up(frame: Frame, treads: Size, trials: [Trial]) -> List<List<Link>> {
+  claim result.size == treads
+  claim every layout: List<Row> {
+    if is_layout(layout, frame, treads) and explains(layout, trials) {
+      has_path(result, layout, trials)
+    }
+  }
+
+  hall = Guess { one_below: no_row, top: no_row, unexplained: trials.map(trial => trial.creaks) }
+  var guesses: List<Guess> = [hall], layers = List<List<Link>>()
+  for i in 0..treads {
+    invariant layers.size == i
+    invariant every layout: List<Row> {
+      if is_layout(layout, frame, treads) and explains(layout, trials) {
+        has_path(layers, layout, trials) and has_guess(guesses, layout, i, trials)
+      }
+    }
+
+    links = extend_all(guesses, frame, i + 1, trials)
+    guesses = Set.of(links.map(link => link.to)).into_list()
+    layers.push(links)
+  }
+
+  layers
+}
+
+fn extend_all(guesses: [Guess], frame: Frame, tread: Tread, trials: [Trial]) -> List<Link> {
+  claim every layout: List<Row> {
+    if frame.allows(row_at(layout, tread)) and has_guess(guesses, layout, tread - 1, trials) {
+      has_link(result, layout, tread, trials)
+    }
+  }
+
+  var links = List<Link>()
+  for at, guess in guesses {
+    invariant every layout: List<Row> {
+      if frame.allows(row_at(layout, tread))
+          and has_guess(guesses[..at], layout, tread - 1, trials) {
+        has_link(links, layout, tread, trials)
+      }
+    }
+
+    links.append(guess.links(frame, tread, trials))
+  }
+
+  links
+}
+
+fn Guess.links(self, frame: Frame, tread: Tread, trials: [Trial]) -> List<Link> {
+  claim every layout: List<Row> {
+    if frame.allows(row_at(layout, tread)) and @describes(layout, tread - 1, trials) {
+      has_link(result, layout, tread, trials)
+    }
+  }
+
+  rows = frame.rows()
+  var links = List<Link>()
+  for at, row in rows {
+    invariant every layout: List<Row> {
+      if rows[..at].has(row_at(layout, tread)) and @describes(layout, tread - 1, trials) {
+        has_link(links, layout, tread, trials)
+      }
+    }
+
+    to = @extend(row, tread, trials)
+    if to.can_add_up(tread, trials) { links.push(Link { from: self, to }) }
+  }
+
+  links
+}
+
+fn Guess.window(self, top: Row) -> Window { Window { two_below: @one_below, one_below: @top, top } }
+
+fn Guess.extend(self, row: Row, tread: Tread, trials: [Trial]) -> Guess {
+  claim every layout: List<Row> {
+    if @describes(layout, tread - 1, trials) and row == row_at(layout, tread) {
+      result.describes(layout, tread, trials)
+    }
+  } by {
+    each_trial_splits(layout, trials, tread)
+  }
+
+  window = @window(row)
+  unexplained = List.filled_by(trials.size, i => {
+    @unexplained[i]
+      - trials[i].steps.count(step => step.upper_tread() == tread and window.creaks(step))
+  })
+
+  Guess { one_below: @top, top: row, unexplained }
+}
+
+fn Guess.can_add_up(self, tread: Tread, trials: [Trial]) -> Bool {
+  claim every layout: List<Row> {
+    if @describes(layout, tread, trials) { result }
+  }
+
+  every i, trial in trials {
+    0 <= @unexplained[i] <= trial.steps.count(step => step.upper_tread() > tread)
+  }
+}
+
+fn sweep_down(take layers: List<List<Link>>) -> List<Set<Window>> {
+  claim result.size == (old layers).size
+  claim every layout: List<Row>, trials: List<Trial> {
+    if has_path(old layers, layout, trials) {
+      every i in 0..result.size { result[i].has(window_at(layout, i + 1)) }
+    }
+  }
+
+  for i in reverse 1..layers.size {
+    invariant layers.size == (old layers).size
+    invariant every layout: List<Row>, trials: List<Trial> {
+      if has_path(old layers, layout, trials) { has_path(layers, layout, trials) }
+    }
+
+    continued = Set.of(layers[i].map(link => link.from))
+    layers[i - 1].retain(link => continued.has(link.to))
+  }
+
+  layers.map(links => Set.of(links.map(link => link.from.window(link.to.top))))
+}
+
+// These beams would have made each trial creak just as often as it did.
+pub spec fn explains(layout: [Row], trials: [Trial]) -> Bool {
+  every trial in trials {
+    trial.creaks == trial.steps.count(step => shares_beam(layout, step))
+  }
+}
+
+pub spec fn window_at(layout: [Row], tread: Int) -> Window {
+  Window {
+    two_below: row_at(layout, tread - 2),
+    one_below: row_at(layout, tread - 1),
+    top: row_at(layout, tread),
+  }
+}

@@ -1,0 +1,54 @@
+// What the player knows: the trials, and all that follows from them. A notebook never sees the real
+// staircase, so it can't give anything away.
+import ./beams { Frame, Row, is_layout, shares_beam }
+import ./deduction { Trial, Window, explains, window_at }
+import ./stride { Step }
+
+pub type Mark = safe | creaky | unknown
+
+pub type Notebook {
+  pub readonly frame: Frame,
+  pub readonly treads: Size,
+  pub readonly trials: List<Trial>,
+  windows: List<Set<Window>>,
+}
+  claim @windows.size == @treads
+  claim every layout: List<Row> {
+    if is_layout(layout, @frame, @treads) and explains(layout, @trials) {
+      every i in 0..@treads { @windows[i].has(window_at(layout, i + 1)) }
+    }
+  }
+
+pub fn Notebook.new(frame: Frame, treads: Size, take trials: List<Trial> = []) -> Notebook {
+  claim result.frame == frame and result.treads == treads and result.trials == old trials
+
+  windows = deduction.possible_windows(frame, treads, trials)
+  Notebook { frame, treads, trials, windows }
+}
+
+// For all that the player has heard, the beams could lie like this.
+pub spec fn Notebook.admits(self, layout: [Row]) -> Bool {
+  is_layout(layout, @frame, @treads) and explains(layout, @trials)
+}
+
+pub fn Notebook.mark(self, step: Step) -> Mark {
+  require step.is_within_stride() and step.upper_tread() <= @treads
+
+  // A mark is true of every layout that fits the trials, and not just of the real one.
+  claim every layout: List<Row> {
+    if @admits(layout) and result is :safe { not shares_beam(layout, step) }
+  }
+
+  claim every layout: List<Row> {
+    if @admits(layout) and result is :creaky { shares_beam(layout, step) }
+  }
+
+  windows = @windows[step.upper_tread() - 1]
+  if not windows.any(window => window.creaks(step)) {
+    :safe
+  } else if windows.all(window => window.creaks(step)) {
+    :creaky
+  } else {
+    :unknown
+  }
+}

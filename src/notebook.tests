@@ -1,0 +1,82 @@
+import random
+import ./helpers
+import ./stride { Board, Side }
+
+fn notebook(frame: Frame, heard: [(Str, Size)]) -> Notebook {
+  trials =
+    heard.map(((run, creaks)) => Trial { steps: stride.steps_along(helpers.boards(run)), creaks })
+  Notebook(frame, 6, trials)
+}
+
+fn Notebook.mark_of(self, from: Str, to: Str) -> Mark { @mark(helpers.step(from, to)) }
+
+test "nothing is marked before the first trial" {
+  notes = notebook(each(Frame.all), [])
+  board = Board { tread: each(1..=6), side: each(Side.all) }
+  expect board.steps_up(6).all(step => notes.mark(step) == :unknown)
+}
+
+test "one creak in two steps marks neither, until another trial tells them apart" {
+  vague = notebook(:three_beams, [("1L 2L 3L", 1)])
+  expect vague.mark_of("1L", "2L") == :unknown and vague.mark_of("2L", "3L") == :unknown
+
+  // Whichever step creaked, the two ends are on different beams.
+  expect vague.mark_of("1L", "3L") == :safe
+
+  clear = notebook(:three_beams, [("1L 2L 3L", 1), ("2L 3L 4L", 0)])
+  expect clear.mark_of("1L", "2L") == :creaky and clear.mark_of("3L", "2L") == :safe
+}
+
+test "with two beams, two silent steps end on the beam where they began" {
+  expect notebook(:two_beams, [("1L 2M 3L", 0)]).mark_of("1L", "3L") == :creaky
+  expect notebook(:three_beams, [("1L 2M 3L", 0)]).mark_of("1L", "3L") == :unknown
+}
+
+test "with three beams, a creak clears the boards beside it" {
+  expect notebook(:three_beams, [("1M 2M", 1)]).mark_of("1M", each("2L", "2R")) == :safe
+  expect notebook(:two_beams, [("1M 2M", 1)]).mark_of("1M", "2L") == :unknown
+}
+
+// The slow model lists every layout of a short staircase, as a beam's number for each board.
+const model_treads = 5
+
+fn all_layouts(beam_count: Int) -> List<List<Int>> {
+  var layouts: List<List<Int>> = [[]]
+  for _ in 0..model_treads {
+    for _ in 0..3 {
+      layouts = layouts.flat_map(layout => List.filled_by(beam_count, beam => layout + [beam]))
+    }
+
+    layouts.retain(layout => Set.of(layout.last_items(3)).size == beam_count)
+  }
+
+  layouts
+}
+
+fn model_creaks(layout: [Int], step: Step) -> Bool {
+  layout[3 * (step.from.tread - 1) + Int(step.from.side)]
+    == layout[3 * (step.to.tread - 1) + Int(step.to.side)]
+}
+
+fn model_mark(layouts: [List<Int>], step: Step) -> Mark {
+  creaking = layouts.count(layout => model_creaks(layout, step))
+  if creaking == 0 { :safe } else if creaking == layouts.size { :creaky } else { :unknown }
+}
+
+test "the marks are just those that hold in every layout that fits" {
+  (frame, beam_count) = each((Frame.two_beams, 2), (Frame.three_beams, 3))
+  var rng = random.new(each(0..30))
+  var layouts = all_layouts(beam_count), trials = List<Trial>()
+  real = copy layouts[rng.below(layouts.size)]
+  for _ in 0..8 {
+    steps = stride.steps_along(helpers.random_run(model_treads, edit rng))
+    creaks = steps.count(step => model_creaks(real, step))
+    layouts.retain(layout => steps.count(step => model_creaks(layout, step)) == creaks)
+    trials.push(Trial { steps, creaks })
+
+    notes = Notebook(frame, model_treads, trials)
+    for step in helpers.all_steps(model_treads) {
+      expect notes.mark(step) == model_mark(layouts, step)
+    }
+  }
+}
