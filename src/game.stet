@@ -1,0 +1,101 @@
+// One afternoon of trials on one staircase, and the night's climb.
+import ./beams { Frame, Row, beam_at, is_silent, shares_beam }
+import ./deduction { Trial }
+import ./notebook { Notebook }
+import ./staircase { Staircase }
+import ./stride { Board, Step, is_climb, is_run }
+
+// The trials are usually enough for runs that are designed with care, and often too few for testing
+// one pair at a time.
+pub table House | frame: Frame | treads: Size | trials: Size {
+  cottage       | :three_beams | 11           | 5
+  townhouse     | :two_beams   | 11           | 6
+  manor         | :two_beams   | 15           | 8
+}
+
+pub type Game { pub readonly house: House, pub readonly notebook: Notebook, stairs: Staircase }
+  claim @notebook.frame == @house.frame and @notebook.treads == @house.treads
+  claim @notebook.trials.size <= @house.trials
+  // Each count in the notebook is exact for the real beams.
+  claim @notebook.admits(@stairs.layout)
+
+pub data OutOfTrials {}
+
+pub fn Game.new(house: House, seed: u64) -> Game {
+  claim result.house == house and result.trials_left() == house.trials
+
+  Game {
+    house,
+    notebook: Notebook(house.frame, house.treads),
+    stairs: Staircase.build(house.frame, house.treads, seed),
+  }
+}
+
+pub fn Game.trials_left(self) -> Int { @house.trials - @notebook.trials.size }
+
+// Walks a short run by day, and returns the number of creaks.
+pub fn Game.try_run(edit self, run: [Board]) -> Size {
+  claim @stairs == old @stairs and @house == old @house
+  claim succeeds == ((old self).trials_left() > 0 and is_run(run, @house.treads))
+  claim if fails { identical(self, old self) }
+  claim if succeeds { @trials_left() == (old self).trials_left() - 1 }
+  claim if succeeds { result == creaks_along(@stairs.layout, run) }
+
+  if @trials_left() == 0 { fail OutOfTrials {} }
+  stride.check_run(run, @house.treads)
+
+  steps = stride.steps_along(run)
+  creaks = @stairs.count_creaks(steps)
+  trial = Trial { steps, creaks }  // allow(slow-guard): a run has at most four steps
+  @notebook = Notebook(@house.frame, @house.treads, @notebook.trials + [trial])
+  creaks
+}
+
+spec fn creaks_along(layout: [Row], boards: [Board]) -> Int {
+  range_list(1, boards.size)
+    .count(i => beam_at(layout, boards[i - 1]) == beam_at(layout, boards[i]))
+}
+
+pub type Ending =
+  | heard(creaks: Size)
+  | lucky(guesses: Size)  // silent, though the notebook hadn't proved this many of the steps
+  | flawless
+
+// A climb that has been made. It's the only way for the beams to leave a Game.
+pub data Night { climb: List<Board>, ending: Ending, stairs: Staircase }
+
+pub fn Game.climb(self, climb: [Board]) -> Night {
+  claim succeeds == is_climb(climb, @house.treads)
+  claim if succeeds { result.stairs == @stairs and result.climb == climb }
+  claim if succeeds {
+    (result.ending is not :heard(_)) == is_silent(@stairs.layout, climb)
+  }
+
+  claim if succeeds and result.ending is :heard(creaks) {
+    creaks == creaks_along(@stairs.layout, climb)
+  }
+
+  // Whoever trusts the notebook is never caught.
+  claim if succeeds {
+    (result.ending is :flawless)
+      == stride.steps_along(climb).all(step => @notebook.mark(step) is :safe)
+  }
+
+  // No game is lost from the start.
+  claim if climb == @stairs.way_up { succeeds and result.ending is not :heard(_) }
+
+  stride.check_climb(climb, @house.treads)
+
+  steps = stride.steps_along(climb)
+  heard = @stairs.count_creaks(steps)
+  guesses = steps.count(step => @notebook.mark(step) is not :safe)
+  ending: Ending = if heard > 0 {
+    :heard(heard)
+  } else if guesses > 0 {
+    :lucky(guesses)
+  } else {
+    :flawless
+  }
+
+  Night { climb, ending, stairs: @stairs }
+}
