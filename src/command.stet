@@ -1,0 +1,30 @@
+// Reads a line that the player has typed.
+import ./stride { Board }
+
+pub type Command = run(List<Board>) | help | quit
+
+pub type Unreadable = unknown_command(Text) | not_a_board(Text) | extra_words(Text)
+
+const separators = ascii_set(" \t\r,-")
+
+// Returns none for a line with no words.
+pub fn parse(line: Str) -> Command? {
+  words = line.split_in(separators).filter(word => not word.is_empty())
+  verb = try words.first()
+  rest = words[1..]
+  match verb.lower_ascii() {
+    "try" | "t" => :run(parse_boards(rest))
+    "help" | "h" | "?" => alone(:help, words)
+    "quit" | "q" => alone(:quit, words)
+    else => fail Unreadable.unknown_command(verb)
+  }
+}
+
+fn parse_boards(names: [Str]) -> List<Board> {
+  names.map(name => Board.parse(name) else fail Unreadable.not_a_board(name))
+}
+
+fn alone(take command: Command, words: [Str]) -> Command {
+  if words.size > 1 { fail Unreadable.extra_words(words[0]) }
+  command
+}

@@ -1,0 +1,14 @@
+import ./helpers
+
+test "boards may be in either case, with spaces, commas or hyphens between them" {
+  line = each("try 1L 2M 4M", "T 1l,2m, 4m", "  Try\t1L-2M-4M ")
+  expect parse(line) == :run(helpers.boards("1L 2M 4M"))
+}
+
+test "a blank line isn't a command" { expect parse(each("", " \t")) is none }
+
+test "a line that can't be read says which word is wrong" {
+  expect parse("jump 1L") fails :unknown_command("jump")
+  expect parse("try 1L 2X") fails :not_a_board("2X")
+  expect parse("quit 1L") fails :extra_words("quit")
+}

@@ -1,0 +1,36 @@
+// Answers each line that the player types.
+import ./command { Command, Unreadable }
+import ./game { Game, OutOfTrials }
+import ./story
+import ./stride { Board, Misstep }
+
+pub data Reply { text: Text, ends_game: Bool = false }
+
+// Returns none for a line with no words.
+pub fn respond(edit game: Game, line: Str) -> Reply? {
+  obey(edit game, try command.parse(line)) catch refusal {
+    text: Text = match refusal {
+      Unreadable(reason) => story.unreadable(reason)
+      Misstep(reason) => story.misstep(reason, game.house.treads)
+      OutOfTrials(_) => story.out_of_trials
+    }
+
+    Reply { text }
+  }
+}
+
+fn obey(edit game: Game, order: Command) -> Reply {
+  // Only a trial that's really walked costs anything.
+  claim if fails or order is not :run(_) { identical(game, old game) }
+
+  match order {
+    :run(boards) => Reply { text: walk_trial(edit game, boards) }
+    :help => Reply { text: story.rules(game.house) }
+    :quit => Reply { text: story.farewell, ends_game: true }
+  }
+}
+
+fn walk_trial(edit game: Game, run: [Board]) -> Text {
+  creaks = game.try_run(run)
+  story.trial(run, creaks)
+}

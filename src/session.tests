@@ -1,0 +1,37 @@
+// Plays these lines in one cottage, and returns the last reply.
+fn reply_to(lines: [Str]) -> Reply {
+  var game = Game(:cottage, 7), reply: Reply? = none
+  for line in lines { reply = respond(edit game, line) }
+  reply else panic("no reply")
+}
+
+test "a line that's refused says why, and costs nothing" {
+  (line, text) = each(
+    ("try 1L", "A trial is 2 to 5 boards, as in: try 2M 4M 5L"),
+    ("try 11L 12L", "There's no board 12L. The top tread is 11."),
+    (
+      "try 1L 2R",
+      "You can't step 1L-2R. Go one tread and at most one board sideways,\nor two treads straight.",
+    ),
+    ("try 0L 1L", "\"0L\" isn't a board. Write its tread and L, M or R, as in 3L."),
+    ("help me", "\"help\" goes on a line by itself."),
+    ("fly", "\"fly\" isn't a command. Type help to see them."),
+  )
+  var game = Game(:cottage, 7)
+  expect respond(edit game, line) == Reply { text }
+  expect game.trials_left() == 5
+}
+
+test "there's no trial after the last one" {
+  expect reply_to(["try 1L 2L"; 5]).text.starts_with("You tiptoe 1L 2L.")
+  expect reply_to(["try 1L 2L"; 6]) == Reply { text: story.out_of_trials }
+}
+
+test "whatever is typed, the reply is safe to print" (typed: Text, boards: List<Board>) {
+  var game = Game(:cottage, 7)
+  names = boards.map(board => "{board}").join(" ")
+  for line in [typed, "try {typed}", "try {names}", "\u{1b}[2J{typed}"] {
+    reply = respond(edit game, line) else continue
+    expect reply.text.bytes.all(byte => byte >= ' ' or byte == '\n')
+  }
+}

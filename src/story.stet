@@ -1,0 +1,91 @@
+// The sentences that the player reads.
+import printf
+import ./beams { Frame }
+import ./command { Unreadable }
+import ./game { House }
+import ./stride { Board, Misstep, max_run_boards }
+
+table beam_names(frame: Frame) -> Str {
+  :two_beams   => "two hidden beams, ash and beech"
+  :three_beams => "three hidden beams: ash, beech and cedar"
+}
+
+table tread_rule(frame: Frame) -> Str {
+  :two_beams   => "Both pass under every tread, so two of its boards share one, and one doesn't."
+  :three_beams => "All pass under every tread, so no two boards of a tread share one."
+}
+
+pub fn opening(house: House, seed: u64) -> Text {
+  """
+    THE CREAKY STAIRS ({house.name}, seed {seed})
+
+    You'll be home late tonight, and your parents sleep at the top of the stairs.
+    They're out for the afternoon, which gives you time for {house.trials} trials.
+    """
+}
+
+pub fn rules(house: House) -> Text {
+  """
+    There are {house.treads} treads, each with a left, a middle and a right board: 1L, 1M, 1R.
+    Each board rests on one of {beam_names(house.frame)}.
+    {tread_rule(house.frame)}
+
+    Each step leaves one foot on the old board and puts the other on the new one.
+    If both boards rest on the same beam, it creaks. You can step one tread, going
+    at most one board sideways (3L to 4L or 4M), or two treads straight (3L to 5L).
+
+    A trial is 2 to {max_run_boards} boards. It can start anywhere, go up or down, and double back,
+    but you hear only the total of its creaks. Tonight's climb goes only up, from
+    tread 1 or 2 to tread {house.treads - 1} or {house.treads}, and one creak gives you away.
+
+      try 2M 4M 5L       walk a trial, and count its creaks
+      help, quit
+    """
+}
+
+pub fn trial(run: [Board], creaks: Size) -> Text {
+  heard: Text = if creaks == 0 {
+    "Not a sound"
+  } else {
+    "You hear {creaks.with_noun("creak", "creaks")}"
+  }
+
+  "You tiptoe {route(run)}. {heard}."
+}
+
+fn route(boards: [Board]) -> Text { boards.map(board => "{board}").join(" ") }
+
+pub fn prompt(trials_left: Int) -> Text {
+  if trials_left == 0 {
+    return "[Your parents are back, so no trials are left. How will you climb?]"
+  }
+
+  "[{trials_left.with_noun("trial", "trials")} left]"
+}
+
+pub const out_of_trials = "They'd ask what you were doing on the stairs."
+pub const farewell = "You decide to stay in tonight."
+
+pub fn misstep(reason: Misstep, treads: Size) -> Text {
+  match reason {
+    :no_such_board(board) => "There's no board {board}. The top tread is {treads}."
+    :out_of_stride(step) =>
+      "You can't step {step}. Go one tread and at most one board sideways,\nor two treads straight."
+    :run_too_short | :run_too_long => "A trial is 2 to {max_run_boards} boards, as in: try 2M 4M 5L"
+    :no_boards => "Name each board of the climb, from the bottom up."
+    :goes_down(step) => "A climb only goes up, and {step} goes down."
+    :starts_too_high(board) => "You can't reach {board} from the hall. Start on tread 1 or 2."
+    :stops_too_low(board) =>
+      "You can't reach the landing from {board}. End on tread {treads - 1} or {treads}."
+  }
+}
+
+pub fn unreadable(reason: Unreadable) -> Text {
+  match reason {
+    :unknown_command(word) => "{quoted(word)} isn't a command. Type help to see them."
+    :not_a_board(word) => "{quoted(word)} isn't a board. Write its tread and L, M or R, as in 3L."
+    :extra_words(verb) => "{quoted(verb)} goes on a line by itself."
+  }
+}
+
+fn quoted(typed: Str) -> Text { "\"{printf.replace_control_chars(typed)}\"" }
