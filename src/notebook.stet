@@ -2,7 +2,7 @@
 // staircase, so it can't give anything away.
 import ./beams { Frame, Row, is_layout, shares_beam }
 import ./deduction { Trial, Window, explains, window_at }
-import ./stride { Step }
+import ./stride { Board, Side, Step }
 
 pub type Mark = safe | creaky | unknown
 
@@ -51,4 +51,14 @@ pub fn Notebook.mark(self, step: Step) -> Mark {
   } else {
     :unknown
   }
+}
+
+// Returns each pair with this mark once, as a step up, from the bottom of the stairs to the top.
+pub fn Notebook.steps_marked(self, mark: Mark) -> List<Step> {
+  var steps = List<Step>()
+  for tread in 1..=@treads {
+    for side in Side.all { steps.append(Board { tread, side }.steps_up(@treads)) }
+  }
+
+  steps.filter(step => @mark(step) == mark)
 }

@@ -1,4 +1,5 @@
 // Answers each line that the player types.
+import ./chart
 import ./command { Command, Unreadable }
 import ./game { Game, OutOfTrials }
 import ./story
@@ -25,12 +26,14 @@ fn obey(edit game: Game, order: Command) -> Reply {
 
   match order {
     :run(boards) => Reply { text: walk_trial(edit game, boards) }
+    :notes => Reply { text: chart.notes(game.notebook) }
     :help => Reply { text: story.rules(game.house) }
     :quit => Reply { text: story.farewell, ends_game: true }
   }
 }
 
 fn walk_trial(edit game: Game, run: [Board]) -> Text {
+  before = game.notebook
   creaks = game.try_run(run)
-  story.trial(run, creaks)
+  "{story.trial(run, creaks)}\n{story.discoveries(before, game.notebook)}"
 }

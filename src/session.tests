@@ -35,3 +35,9 @@ test "whatever is typed, the reply is safe to print" (typed: Text, boards: List<
     expect reply.text.bytes.all(byte => byte >= ' ' or byte == '\n')
   }
 }
+
+test "a trial reports only what's newly proved" {
+  expect reply_to(["try 2M 4M", "try 6M 4M 2M"]).text
+    == "You tiptoe 6M 4M 2M. Not a sound.\n  Proved safe:    4M-6M"
+  expect reply_to(["try 2M 4M"; 2]).text.ends_with("settles no new pair yet, but you note it down.")
+}

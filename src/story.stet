@@ -3,7 +3,8 @@ import printf
 import ./beams { Frame }
 import ./command { Unreadable }
 import ./game { House }
-import ./stride { Board, Misstep, max_run_boards }
+import ./notebook { Mark, Notebook }
+import ./stride { Board, Misstep, Step, max_run_boards }
 
 table beam_names(frame: Frame) -> Str {
   :two_beams   => "two hidden beams, ash and beech"
@@ -39,6 +40,7 @@ pub fn rules(house: House) -> Text {
     tread 1 or 2 to tread {house.treads - 1} or {house.treads}, and one creak gives you away.
 
       try 2M 4M 5L       walk a trial, and count its creaks
+      notes              see every step that your trials prove safe or creaky
       help, quit
     """
 }
@@ -54,6 +56,33 @@ pub fn trial(run: [Board], creaks: Size) -> Text {
 }
 
 fn route(boards: [Board]) -> Text { boards.map(board => "{board}").join(" ") }
+
+pub fn discoveries(before: Notebook, after: Notebook) -> Text {
+  safe = after.steps_marked(:safe).filter(step => before.mark(step) is :unknown)
+  creaky = after.steps_marked(:creaky).filter(step => before.mark(step) is :unknown)
+  lines = step_lines(:safe, safe) + step_lines(:creaky, creaky)
+  if lines.is_empty() { return "That settles no new pair yet, but you note it down." }
+  lines.join("\n")
+}
+
+table heading(mark: Mark) -> Str {
+  :safe    => "Proved safe:"
+  :creaky  => "Proved creaky:"
+  :unknown => "Not proved:"
+}
+
+// As many as fit in 80 columns.
+const steps_per_line = 7
+
+fn step_lines(mark: Mark, steps: [Step]) -> List<Text> {
+  var lines = List<Text>()
+  for chunk in steps.chunks(steps_per_line) {
+    label = if lines.is_empty() { heading(mark) } else { "" }
+    lines.push("  {label.pad_end(16)}{chunk.map(step => "{step}").join("  ")}")
+  }
+
+  lines
+}
 
 pub fn prompt(trials_left: Int) -> Text {
   if trials_left == 0 {
