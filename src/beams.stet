@@ -3,10 +3,10 @@
 // A *layout* is a list with a Row for each tread, from the bottom up.
 import ./stride { Board, Side, Step }
 
-pub table Beam | letter: Str | wood: Str {
-  ash          | "A"         | "ash"
-  beech        | "B"         | "beech"
-  cedar        | "C"         | "cedar"
+pub table Beam | letter: Str {
+  ash          | "A"
+  beech        | "B"
+  cedar        | "C"
 }
 
 // The beams that one tread's boards rest on.

@@ -1,5 +1,6 @@
 // Draws the staircase, with the landing at the top.
 import ./deduction { Trial }
+import ./game { Night }
 import ./notebook { Notebook }
 import ./stride { Board, Side, Step, Tread }
 
@@ -42,4 +43,24 @@ fn slot(notebook: Notebook, step: Step) -> Text {
 fn trial_summary(trial: Trial) -> Text {
   onward = trial.steps.map(step => "{step.to}").join(" ")
   "{trial.steps[0].from} {onward}, {trial.creaks.with_noun("creak", "creaks")}"
+}
+
+pub fn beams(night: Night) -> Text {
+  var lines: List<Text> = [
+    "The beam under each board, by its initial, with your climb in brackets:",
+    "",
+    "       L  M  R",
+  ]
+  for tread in reverse 1..=night.stairs.layout.size {
+    cells = Side.all.map(side => {
+      board = Board { tread, side }
+      letter = night.stairs.beam_under(board).letter
+      if night.climb.has(board) { "[{letter}]" } else { " {letter} " }
+    })
+
+    number = "{tread}".pad_start(4)
+    lines.push("{number}  {cells.join("").trim_end()}")
+  }
+
+  lines.join("\n")
 }

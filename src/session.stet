@@ -26,6 +26,7 @@ fn obey(edit game: Game, order: Command) -> Reply {
 
   match order {
     :run(boards) => Reply { text: walk_trial(edit game, boards) }
+    :climb(boards) => Reply { text: play_night(game, boards), ends_game: true }
     :notes => Reply { text: chart.notes(game.notebook) }
     :help => Reply { text: story.rules(game.house) }
     :quit => Reply { text: story.farewell, ends_game: true }
@@ -36,4 +37,9 @@ fn walk_trial(edit game: Game, run: [Board]) -> Text {
   before = game.notebook
   creaks = game.try_run(run)
   "{story.trial(run, creaks)}\n{story.discoveries(before, game.notebook)}"
+}
+
+fn play_night(game: Game, climb: [Board]) -> Text {
+  night = game.climb(climb)
+  "{story.climb(night)}\n\n{chart.beams(night)}\n\n{story.verdict(night)}"
 }

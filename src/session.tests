@@ -41,3 +41,30 @@ test "a trial reports only what's newly proved" {
     == "You tiptoe 6M 4M 2M. Not a sound.\n  Proved safe:    4M-6M"
   expect reply_to(["try 2M 4M"; 2]).text.ends_with("settles no new pair yet, but you note it down.")
 }
+
+test "a climb that's refused doesn't end the game" {
+  (line, text) = each(
+    ("climb", "Name each board of the climb, from the bottom up."),
+    ("climb 3L 5L 7L 9L 11L", "You can't reach 3L from the hall. Start on tread 1 or 2."),
+    ("climb 1L 3L 5L 7L 9L", "You can't reach the landing from 9L. End on tread 10 or 11."),
+    ("climb 2L 1L", "A climb only goes up, and 2L-1L goes down."),
+  )
+  expect reply_to([line]) == Reply { text }
+}
+
+test "a silent climb ends the game, and says how much of it was luck" {
+  climb = "climb 2M 4M 6M 8M 10M"
+  lucky = reply_to(["try 2M 4M", climb])
+  expect lucky.ends_game and not lucky.text.contains("CREAK")
+  expect lucky.text.ends_with("UNHEARD. A silent climb, with 3 steps left to luck.")
+  expect reply_to(["try 2M 4M 6M 8M 10M", climb]).text.contains("\nFLAWLESS.")
+}
+
+test "a creak is played out where it happens, and a silent climb is shown" {
+  caught = reply_to(["climb 1L 3L 5L 7L 9L 11L"])
+  expect caught.ends_game and caught.text.count("CREAK") == 1
+  expect caught.text.contains("\n  3L-5L         CREAK. The snoring stops.\n")
+  expect caught.text.contains("\n   3  [B] A  C\n   2   A  B  C\n   1  [A] B  C\n")
+  expect caught.text.ends_with("by 1 creak. This climb would have been silent:\n  2L 4L 6L 8L 10L")
+  expect reply_to(["climb 2L 4L 6L 8L 10L"]).text.contains("\nUNHEARD.")
+}

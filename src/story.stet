@@ -2,7 +2,7 @@
 import printf
 import ./beams { Frame }
 import ./command { Unreadable }
-import ./game { House }
+import ./game { House, Night }
 import ./notebook { Mark, Notebook }
 import ./stride { Board, Misstep, Step, max_run_boards }
 
@@ -41,6 +41,7 @@ pub fn rules(house: House) -> Text {
 
       try 2M 4M 5L       walk a trial, and count its creaks
       notes              see every step that your trials prove safe or creaky
+      climb 2M 4M ...    wait for night, and make your one climb
       help, quit
     """
 }
@@ -90,6 +91,65 @@ pub fn prompt(trials_left: Int) -> Text {
   }
 
   "[{trials_left.with_noun("trial", "trials")} left]"
+}
+
+const quiet_moments: List<Text> = [
+  "The wood holds its tongue.",
+  "Only the fridge hums.",
+  "You ease your weight across.",
+  "The hall clock ticks.",
+  "Nothing. You remember to breathe.",
+  "Headlights slide over the ceiling.",
+  "The cat watches, and says nothing.",
+  "Soft as dust.",
+]
+
+table creak_moment(creaks_so_far: Int) -> Str {
+  1    => "CREAK. The snoring stops."
+  2    => "CREAK. A lamp clicks on."
+  3    => "CREAK. Slippers cross the floor."
+  else => "CREAK. It hardly matters now."
+}
+
+pub fn climb(night: Night) -> Text {
+  var lines: List<Text> = [
+    "It's ten past two. You shut the front door and take off your shoes.",
+    "",
+    footfall("hall-{night.climb[0]}", "Upstairs, someone is snoring."),
+  ]
+
+  var creaks = 0
+  for i, step in stride.steps_along(night.climb) {
+    if night.stairs.creaks(step) {
+      creaks += 1
+      lines.push(footfall("{step}", creak_moment(creaks)))
+    } else {
+      lines.push(footfall("{step}", quiet_moments[i % quiet_moments.size]))
+    }
+  }
+
+  arrival = if creaks == 0 {
+    "You slip into your room."
+  } else {
+    "\"And what time do you call this?\""
+  }
+
+  lines.push(footfall("{night.climb[night.climb.size - 1]}-landing", arrival))
+  lines.join("\n")
+}
+
+fn footfall(place: Str, moment: Str) -> Text { "  {place.pad_end(14)}{moment}" }
+
+pub fn verdict(night: Night) -> Text {
+  match night.ending {
+    :flawless => "FLAWLESS. A silent climb, and you'd proved every step of it."
+    :lucky(guesses) =>
+      "UNHEARD. A silent climb, with {guesses.with_noun("step", "steps")} left to luck."
+    :heard(creaks) => """
+      GROUNDED, by {creaks.with_noun("creak", "creaks")}. This climb would have been silent:
+        {route(night.stairs.way_up)}
+      """
+  }
 }
 
 pub const out_of_trials = "They'd ask what you were doing on the stairs."
