@@ -1,7 +1,7 @@
 // Reads a line that the player has typed.
 import ./stride { Board }
 
-pub type Command = run(List<Board>) | climb(List<Board>) | notes | help | quit
+pub type Command = run(List<Board>) | plan(List<Board>) | climb(List<Board>) | notes | help | quit
 
 pub type Unreadable = unknown_command(Text) | not_a_board(Text) | extra_words(Text)
 
@@ -14,6 +14,7 @@ pub fn parse(line: Str) -> Command? {
   rest = words[1..]
   match verb.lower_ascii() {
     "try" | "t" => :run(parse_boards(rest))
+    "plan" | "p" => :plan(parse_boards(rest))
     "climb" => :climb(parse_boards(rest))  // It can't be undone, so it has no short form.
     "notes" | "n" => alone(:notes, words)
     "help" | "h" | "?" => alone(:help, words)

@@ -2,6 +2,7 @@
 import ./chart
 import ./command { Command, Unreadable }
 import ./game { Game, OutOfTrials }
+import ./notebook { Notebook }
 import ./story
 import ./stride { Board, Misstep }
 
@@ -26,6 +27,7 @@ fn obey(edit game: Game, order: Command) -> Reply {
 
   match order {
     :run(boards) => Reply { text: walk_trial(edit game, boards) }
+    :plan(boards) => Reply { text: review_plan(game.notebook, boards) }
     :climb(boards) => Reply { text: play_night(game, boards), ends_game: true }
     :notes => Reply { text: chart.notes(game.notebook) }
     :help => Reply { text: story.rules(game.house) }
@@ -37,6 +39,12 @@ fn walk_trial(edit game: Game, run: [Board]) -> Text {
   before = game.notebook
   creaks = game.try_run(run)
   "{story.trial(run, creaks)}\n{story.discoveries(before, game.notebook)}"
+}
+
+// This takes just the notebook, so a plan can't serve as a free trial.
+fn review_plan(notebook: Notebook, climb: [Board]) -> Text {
+  stride.check_climb(climb, notebook.treads)
+  story.plan(notebook, stride.steps_along(climb))
 }
 
 fn play_night(game: Game, climb: [Board]) -> Text {

@@ -68,3 +68,25 @@ test "a creak is played out where it happens, and a silent climb is shown" {
   expect caught.text.ends_with("by 1 creak. This climb would have been silent:\n  2L 4L 6L 8L 10L")
   expect reply_to(["climb 2L 4L 6L 8L 10L"]).text.contains("\nUNHEARD.")
 }
+
+test "a plan is judged by the notebook alone" {
+  silent = "plan 2M 4M 6M 8M 10M"
+  expect reply_to(["try 4M 6M", silent]) == Reply {
+    text: """
+      Your legs can manage that, but it's a gamble.
+        Proved safe:    4M-6M
+        Not proved:     2M-4M  6M-8M  8M-10M
+      """,
+  }
+
+  expect reply_to(["try 2M 4M 6M 8M 10M", silent]).text.contains("sure to be silent")
+
+  creaky = "plan 1L 3L 5L 7L 9L 11L"
+  expect reply_to([creaky]).text.contains("it's a gamble")
+  expect reply_to(["try 5L 3L", creaky]).text.contains("it would creak.\n  Proved creaky:  3L-5L\n")
+}
+
+test "a plan is refused for the same reasons as a climb" {
+  route = each("", "3L", "1L 3L", "2L 1L", "2L 12L", "2L 10L")
+  expect reply_to(["plan {route}"]) == reply_to(["climb {route}"])
+}

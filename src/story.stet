@@ -41,6 +41,7 @@ pub fn rules(house: House) -> Text {
 
       try 2M 4M 5L       walk a trial, and count its creaks
       notes              see every step that your trials prove safe or creaky
+      plan 2M 4M ...     check a whole climb against your notes, for free
       climb 2M 4M ...    wait for night, and make your one climb
       help, quit
     """
@@ -64,6 +65,21 @@ pub fn discoveries(before: Notebook, after: Notebook) -> Text {
   lines = step_lines(:safe, safe) + step_lines(:creaky, creaky)
   if lines.is_empty() { return "That settles no new pair yet, but you note it down." }
   lines.join("\n")
+}
+
+pub fn plan(notebook: Notebook, steps: [Step]) -> Text {
+  marks = steps.map(step => notebook.mark(step))
+  outlook = if marks.has(:creaky) {
+    "but it would creak"
+  } else if marks.has(:unknown) {
+    "but it's a gamble"
+  } else {
+    "and it's sure to be silent"
+  }
+
+  lines =
+    Mark.all.flat_map(mark => step_lines(mark, steps.filter(step => notebook.mark(step) == mark)))
+  "Your legs can manage that, {outlook}.\n{lines.join("\n")}"
 }
 
 table heading(mark: Mark) -> Str {
