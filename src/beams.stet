@@ -69,6 +69,11 @@ pub spec fn shares_beam(layout: [Row], step: Step) -> Bool {
   beam_at(layout, step.from) == beam_at(layout, step.to)
 }
 
+pub spec fn creaks_along(layout: [Row], boards: [Board]) -> Int {
+  range_list(1, boards.size)
+    .count(i => beam_at(layout, boards[i - 1]) == beam_at(layout, boards[i]))
+}
+
 pub spec fn is_silent(layout: [Row], boards: [Board]) -> Bool {
   every i in 1..boards.size { beam_at(layout, boards[i - 1]) != beam_at(layout, boards[i]) }
 }

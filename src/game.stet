@@ -1,5 +1,5 @@
 // One afternoon of trials on one staircase, and the night's climb.
-import ./beams { Frame, Row, beam_at, is_silent, shares_beam }
+import ./beams { Frame, creaks_along, is_silent }
 import ./deduction { Trial }
 import ./notebook { Notebook }
 import ./staircase { Staircase }
@@ -45,15 +45,10 @@ pub fn Game.try_run(edit self, run: [Board]) -> Size {
   stride.check_run(run, @house.treads)
 
   steps = stride.steps_along(run)
-  creaks = @stairs.count_creaks(steps)
+  creaks = @stairs.count_creaks(run)
   trial = Trial { steps, creaks }  // allow(slow-guard): a run has at most four steps
   @notebook = Notebook(@house.frame, @house.treads, @notebook.trials + [trial])
   creaks
-}
-
-spec fn creaks_along(layout: [Row], boards: [Board]) -> Int {
-  range_list(1, boards.size)
-    .count(i => beam_at(layout, boards[i - 1]) == beam_at(layout, boards[i]))
 }
 
 pub type Ending =
@@ -77,8 +72,7 @@ pub fn Game.climb(self, climb: [Board]) -> Night {
 
   // Whoever trusts the notebook is never caught.
   claim if succeeds {
-    (result.ending is :flawless)
-      == stride.steps_along(climb).all(step => @notebook.mark(step) is :safe)
+    (result.ending is :flawless) == (@notebook.count_risks(climb) == 0)
   }
 
   // No game is lost from the start.
@@ -86,9 +80,8 @@ pub fn Game.climb(self, climb: [Board]) -> Night {
 
   stride.check_climb(climb, @house.treads)
 
-  steps = stride.steps_along(climb)
-  heard = @stairs.count_creaks(steps)
-  guesses = steps.count(step => @notebook.mark(step) is not :safe)
+  heard = @stairs.count_creaks(climb)
+  guesses = @notebook.count_risks(climb)
   ending: Ending = if heard > 0 {
     :heard(heard)
   } else if guesses > 0 {

@@ -1,6 +1,6 @@
 // What the player knows: the trials, and all that follows from them. A notebook never sees the real
 // staircase, so it can't give anything away.
-import ./beams { Frame, Row, is_layout, shares_beam }
+import ./beams { Frame, Row, is_layout, is_silent, shares_beam }
 import ./deduction { Trial, Window, explains, window_at }
 import ./stride { Board, Side, Step }
 
@@ -61,4 +61,14 @@ pub fn Notebook.steps_marked(self, mark: Mark) -> List<Step> {
   }
 
   steps.filter(step => @mark(step) == mark)
+}
+
+// Counts the steps that aren't marked safe.
+pub fn Notebook.count_risks(self, boards: [Board]) -> Size {
+  claim (result == 0) == stride.steps_along(boards).all(step => @mark(step) is :safe)
+  claim every layout: List<Row> {
+    if @admits(layout) and result == 0 { is_silent(layout, boards) }
+  }
+
+  stride.steps_along(boards).count(step => @mark(step) is not :safe)
 }

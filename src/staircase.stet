@@ -1,6 +1,6 @@
 // The real staircase, with its hidden beams. Once it's built, nothing can change it.
 import random
-import ./beams { Beam, Frame, Row, beam_at, is_layout, is_silent, shares_beam }
+import ./beams { Beam, Frame, Row, beam_at, creaks_along, is_layout, is_silent, shares_beam }
 import ./stride { Board, Side, Step, Tread, is_climb }
 
 pub type Staircase { pub readonly layout: List<Row>, pub readonly way_up: List<Board> }
@@ -63,8 +63,10 @@ pub fn Staircase.creaks(self, step: Step) -> Bool {
   @beam_under(step.from) == @beam_under(step.to)
 }
 
-pub fn Staircase.count_creaks(self, steps: [Step]) -> Size {
-  claim result == steps.count(step => shares_beam(@layout, step))
+pub fn Staircase.count_creaks(self, boards: [Board]) -> Size {
+  claim result == creaks_along(@layout, boards)
+  claim result == stride.steps_along(boards).count(step => shares_beam(@layout, step))
+  claim (result == 0) == is_silent(@layout, boards)
 
-  steps.count(step => @creaks(step))
+  stride.steps_along(boards).count(step => @creaks(step))
 }

@@ -2,7 +2,7 @@ import ./helpers
 
 fn creaks_of(run: Str) -> Int {
   stairs = Staircase { layout: helpers.layout("AAB BAB ABB"), way_up: helpers.boards("1L 2L") }
-  stairs.count_creaks(stride.steps_along(helpers.boards(run)))
+  stairs.count_creaks(helpers.boards(run))
 }
 
 test "a step creaks when both boards rest on one beam" {
@@ -19,7 +19,7 @@ test "every staircase has a silent climb" (frame: Frame, extra_treads: u8, seed:
   treads = 2 + Int(extra_treads)
   stairs = Staircase.build(frame, treads, seed)
   stride.check_climb(stairs.way_up, treads)
-  expect stairs.count_creaks(stride.steps_along(stairs.way_up)) == 0
+  expect stairs.count_creaks(stairs.way_up) == 0
 }
 
 test "different seeds give different staircases" {
