@@ -82,16 +82,7 @@ fn extend_all(guesses: [Guess], frame: Frame, tread: Tread, trials: [Trial]) -> 
   }
 
   var links = List<Link>()
-  for at, guess in guesses {
-    invariant every layout: List<Row> {
-      if frame.allows(row_at(layout, tread))
-          and has_guess(guesses[..at], layout, tread - 1, trials) {
-        has_link(links, layout, tread, trials)
-      }
-    }
-
-    links.append(guess.links(frame, tread, trials))
-  }
+  for guess in guesses { links.append(guess.links(frame, tread, trials)) }
 
   links
 }
@@ -158,7 +149,6 @@ fn sweep_down(take layers: List<List<Link>>) -> List<Set<Window>> {
   }
 
   for i in reverse 1..layers.size {
-    invariant layers.size == (old layers).size
     invariant every layout: List<Row>, trials: List<Trial> {
       if has_path(old layers, layout, trials) { has_path(layers, layout, trials) }
     }
