@@ -41,6 +41,14 @@ pub fn Game.try_run(edit self, run: [Board]) -> Size {
   claim if succeeds { @trials_left() == (old self).trials_left() - 1 }
   claim if succeeds { result == creaks_along(@stairs.layout, run) }
 
+  // The notebook is told what the player heard, and nothing else.
+  claim if succeeds {
+    @notebook.trials.last() is some(noted)
+      and @notebook.trials == old @notebook.trials + [noted]
+      and noted.steps == stride.steps_along(run)
+      and noted.creaks == result
+  }
+
   if @trials_left() == 0 { fail OutOfTrials {} }
   stride.check_run(run, @house.treads)
 
