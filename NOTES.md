@@ -15,3 +15,18 @@
 4. Every staircase has a silent climb that my legs can manage.
 5. I get to bed unheard exactly when my climb is whole, within my stride, and never creaks.
 6. I get just the trials that I was promised, and a line that's refused costs me nothing.
+
+## Other rules
+- The hall and the landing are solid, so stepping off one or onto the other never creaks. Nor does
+  getting to the first board of a trial.
+- Both feet are never on one tread, and either foot may use any side.
+- The notebook marks only pairs that are within a stride. It reasons from the trials and the rule
+  about beams, and not from the promise that a silent climb exists.
+- A silent climb always exists, but the trials may run out before one is proved. The player may
+  climb at any time, on steps that are proved or not. The ending says how many were left to luck.
+- A climb is played to the top even after a creak. Then the beams are shown, with a silent climb if
+  the player was heard.
+- Commands and boards may be in either case, with spaces, commas or hyphens between them. Each
+  command but `climb` can be cut to its first letter. A blank line repeats the prompt.
+- The end of the input is the same as `quit`. The exit code is 0 however a game ends, and 2 for a
+  wrong option or input that can't be read.
