@@ -27,7 +27,7 @@ to 4L or 4M), or two treads straight (3L to 5L).
 | `climb 2M 4M 6M 8M 10M` | go up from one of the first two treads to one of the last two. One creak loses |
 | `help`, `quit` | read the rules again, or leave |
 
-There's seldom time to test one pair after another, so design your runs. A step that you take twice
+Testing one pair at a time often takes too long, so design your runs. A step that you take twice
 counts twice, which lets one total answer two questions. With `--seed 7`:
 
     try 3L 5L 3L 1L
@@ -37,7 +37,7 @@ counts twice, which lets one total answer two questions. With `--seed 7`:
 
 ## What's proved
 These hold for the game's logic, whenever it returns an answer.
-- Every creak count, by day and at night, is exact for the beams, and no command moves them.
+- Every creak count, by day and at night, is exact for the beams, and no trial moves them.
 - A pair is marked safe, or creaky, only if that's so for every way that the beams could lie and
   still fit your trials.
 - Every staircase has a silent climb within your stride, and the game accepts it and lets you win.

@@ -2,7 +2,7 @@
 import ./deduction { Trial }
 import ./game { Night }
 import ./notebook { Notebook }
-import ./stride { Board, Side, Step, Tread }
+import ./stride { Board, Side, Step }
 
 // Wide enough for a mark and a board, as in "+12M".
 const slot_width = 4

@@ -1,7 +1,7 @@
 // The real staircase, with its hidden beams. Once it's built, nothing can change it.
 import random
 import ./beams { Beam, Frame, Row, beam_at, creaks_along, is_layout, is_silent, shares_beam }
-import ./stride { Board, Side, Step, Tread, is_climb }
+import ./stride { Board, Side, Step, is_climb }
 
 pub type Staircase { pub readonly layout: List<Row>, pub readonly way_up: List<Board> }
   // Every staircase has a silent climb that the teenager's legs can manage.
