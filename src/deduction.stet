@@ -8,7 +8,7 @@
 import ./beams { Frame, Row, is_layout, no_row, row_at, shares_beam }
 import ./stride { Step, Tread, can_reach }
 
-part proofs/deduction
+part proofs/deduction, proofs/completeness
 
 // A run, and the total that was heard.
 pub data Trial { steps: List<Step>, creaks: Size } where steps.all(step => step.is_within_stride())
@@ -45,7 +45,16 @@ pub fn possible_windows(frame: Frame, treads: Size, trials: [Trial]) -> List<Set
     }
   }
 
-  sweep_down(sweep_up(frame, treads, trials))
+  // Nor is a window kept unless such a layout has it.
+  claim if stay_within(trials, treads) {
+    every i, windows in result {
+      every window in windows { window.is_possible(i + 1, frame, treads, trials) }
+    }
+  }
+
+  layers = sweep_down(sweep_up(frame, treads, trials))
+  proof each_link_is_possible(layers, frame, trials)
+  layers.map(links => Set.of(links.map(link => link.from.window(link.to.top))))
 }
 
 fn sweep_up(frame: Frame, treads: Size, trials: [Trial]) -> List<List<Link>> {
@@ -56,6 +65,8 @@ fn sweep_up(frame: Frame, treads: Size, trials: [Trial]) -> List<List<Link>> {
     }
   }
 
+  claim are_laid_right(result, frame, trials) and lead_down(result, trials)
+
   hall = Guess { one_below: no_row, top: no_row, unexplained: trials.map(trial => trial.creaks) }
   var guesses: List<Guess> = [hall], layers = List<List<Link>>()
   for i in 0..treads {
@@ -65,6 +76,9 @@ fn sweep_up(frame: Frame, treads: Size, trials: [Trial]) -> List<List<Link>> {
         has_path(layers, layout, trials) and has_guess(guesses, layout, i, trials)
       }
     }
+
+    invariant are_laid_right(layers, frame, trials) and lead_down(layers, trials)
+    invariant every guess in guesses { guess.is_reached(layers, i, trials) }
 
     links = extend_all(guesses, frame, i + 1, trials)
     guesses = Set.of(links.map(link => link.to)).into_list()
@@ -81,6 +95,10 @@ fn extend_all(guesses: [Guess], frame: Frame, tread: Tread, trials: [Trial]) -> 
     }
   }
 
+  claim every link in result {
+    guesses.has(link.from) and link.is_laid_right(frame, tread, trials)
+  }
+
   var links = List<Link>()
   for guess in guesses { links.append(guess.links(frame, tread, trials)) }
 
@@ -94,6 +112,10 @@ fn Guess.links(self, frame: Frame, tread: Tread, trials: [Trial]) -> List<Link> 
     }
   }
 
+  claim every link in result {
+    link.from == self and link.is_laid_right(frame, tread, trials)
+  }
+
   rows = frame.rows()
   var links = List<Link>()
   for at, row in rows {
@@ -101,6 +123,10 @@ fn Guess.links(self, frame: Frame, tread: Tread, trials: [Trial]) -> List<Link> 
       if rows[..at].has(row_at(layout, tread)) and @describes(layout, tread - 1, trials) {
         has_link(links, layout, tread, trials)
       }
+    }
+
+    invariant every link in links {
+      link.from == self and link.is_laid_right(frame, tread, trials)
     }
 
     to = @extend(row, tread, trials)
@@ -121,6 +147,8 @@ fn Guess.extend(self, row: Row, tread: Tread, trials: [Trial]) -> Guess {
     each_trial_splits(layout, trials, tread)
   }
 
+  claim result.top == row and result.follows(self, tread, trials)
+
   window = @window(row)
   unexplained = List.filled_by(trials.size, i => {
     @unexplained[i]
@@ -135,17 +163,22 @@ fn Guess.can_add_up(self, tread: Tread, trials: [Trial]) -> Bool {
     if @describes(layout, tread, trials) { result }
   }
 
+  claim if result and stay_within(trials, tread) { @explains_all(trials) }
+
   every i, trial in trials {
     0 <= @unexplained[i] <= trial.steps.count(step => step.upper_tread() > tread)
   }
 }
 
-fn sweep_down(take layers: List<List<Link>>) -> List<Set<Window>> {
+fn sweep_down(take layers: List<List<Link>>) -> List<List<Link>> {
   claim result.size == (old layers).size
   claim every layout: List<Row>, trials: List<Trial> {
-    if has_path(old layers, layout, trials) {
-      every i in 0..result.size { result[i].has(window_at(layout, i + 1)) }
-    }
+    if has_path(old layers, layout, trials) { has_path(result, layout, trials) }
+  }
+
+  claim are_among(result, old layers) and lead_up(result, 1)
+  claim every trials: List<Trial> {
+    if lead_down(old layers, trials) { lead_down(result, trials) }
   }
 
   for i in reverse 1..layers.size {
@@ -153,11 +186,16 @@ fn sweep_down(take layers: List<List<Link>>) -> List<Set<Window>> {
       if has_path(old layers, layout, trials) { has_path(layers, layout, trials) }
     }
 
+    invariant are_among(layers, old layers) and lead_up(layers, i)
+    invariant every trials: List<Trial> {
+      if lead_down(old layers, trials) { lead_down(layers, trials) }
+    }
+
     continued = Set.of(layers[i].map(link => link.from))
     layers[i - 1].retain(link => continued.has(link.to))
   }
 
-  layers.map(links => Set.of(links.map(link => link.from.window(link.to.top))))
+  layers
 }
 
 // These beams would have made each trial creak just as often as it did.
@@ -172,5 +210,27 @@ pub spec fn window_at(layout: [Row], tread: Int) -> Window {
     two_below: row_at(layout, tread - 2),
     one_below: row_at(layout, tread - 1),
     top: row_at(layout, tread),
+  }
+}
+
+// No trial goes above this tread.
+pub spec fn stay_within(trials: [Trial], treads: Int) -> Bool {
+  every trial in trials {
+    every step in trial.steps { step.upper_tread() <= treads }
+  }
+}
+
+// Some layout that fits the trials has this window at this tread.
+pub spec fn Window.is_possible(
+  self,
+  tread: Int,
+  frame: Frame,
+  treads: Int,
+  trials: [Trial],
+) -> Bool {
+  any layout: List<Row> {
+    is_layout(layout, frame, treads)
+      and explains(layout, trials)
+      and window_at(layout, tread) == self
   }
 }

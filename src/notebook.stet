@@ -1,7 +1,7 @@
 // What the player knows: the trials, and all that follows from them. A notebook never sees the real
 // staircase, so it can't give anything away.
 import ./beams { Frame, Row, is_layout, is_silent, shares_beam }
-import ./deduction { Trial, Window, explains, window_at }
+import ./deduction { Trial, Window, explains, stay_within, window_at }
 import ./stride { Board, Side, Step }
 
 pub type Mark = safe | creaky | unknown
@@ -18,8 +18,13 @@ pub type Notebook {
       every i in 0..@treads { @windows[i].has(window_at(layout, i + 1)) }
     }
   }
+  claim stay_within(@trials, @treads)
+  claim every i, windows in @windows {
+    every window in windows { window.is_possible(i + 1, @frame, @treads, @trials) }
+  }
 
 pub fn Notebook.new(frame: Frame, treads: Size, take trials: List<Trial> = []) -> Notebook {
+  proved require stay_within(trials, treads)
   claim result.frame == frame and result.treads == treads and result.trials == old trials
 
   windows = deduction.possible_windows(frame, treads, trials)
@@ -29,6 +34,13 @@ pub fn Notebook.new(frame: Frame, treads: Size, take trials: List<Trial> = []) -
 // For all that the player has heard, the beams could lie like this.
 pub spec fn Notebook.admits(self, layout: [Row]) -> Bool {
   is_layout(layout, @frame, @treads) and explains(layout, @trials)
+}
+
+// What the trials prove about a step, going by every layout that fits them.
+pub spec fn Notebook.proved_mark(self, step: Step) -> Mark {
+  can_creak = any layout: List<Row> { @admits(layout) and shares_beam(layout, step) }
+  can_be_silent = any layout: List<Row> { @admits(layout) and not shares_beam(layout, step) }
+  if not can_creak { :safe } else if not can_be_silent { :creaky } else { :unknown }
 }
 
 pub fn Notebook.mark(self, step: Step) -> Mark {
@@ -42,6 +54,9 @@ pub fn Notebook.mark(self, step: Step) -> Mark {
   claim every layout: List<Row> {
     if @admits(layout) and result is :creaky { shares_beam(layout, step) }
   }
+
+  // No pair that the trials prove is missed.
+  claim result == @proved_mark(step)
 
   windows = @windows[step.upper_tread() - 1]
   if not windows.any(window => window.creaks(step)) {

@@ -37,6 +37,23 @@ test "with three beams, a creak clears the boards beside it" {
   expect notebook(:two_beams, [("1M 2M", 1)]).mark_of("1M", "2L") == :unknown
 }
 
+test "a trial at one end of a house's stairs can settle every step to the other end" {
+  (frame, treads) = each((Frame.three_beams, 11), (Frame.two_beams, 11), (Frame.two_beams, 15))
+  boards = List.filled_by((treads + 1) / 2, i => Board { tread: 2 * i + 1, side: :left })
+  steps = stride.steps_along(boards)
+
+  // Of any two steps in a row, just one creaks.
+  trials = List.filled_by(steps.size - 1, i => Trial { steps: steps[i..i + 2], creaks: 1 })
+  vague = Notebook(frame, treads, trials)
+  expect steps.all(step => vague.mark(step) == :unknown)
+
+  silent = each(0, steps.size - 1)
+  clear = Notebook(frame, treads, trials + [Trial { steps: [steps[silent]], creaks: 0 }])
+  for i, step in steps {
+    expect clear.mark(step) == if i % 2 == silent % 2 { :safe } else { :creaky }
+  }
+}
+
 // The slow model lists every layout of a short staircase, as a beam's number for each board.
 const model_treads = 5
 
