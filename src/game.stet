@@ -80,7 +80,12 @@ pub fn Game.climb(self, climb: [Board]) -> Night {
 
   // Whoever trusts the notebook is never caught.
   claim if succeeds {
-    (result.ending is :flawless) == (@notebook.count_risks(climb) == 0)
+    (result.ending is :flawless) == (@notebook.unproved_along(climb) == 0)
+  }
+
+  // What's left to luck is just the steps that the trials don't prove safe.
+  claim if succeeds and result.ending is :lucky(left_to_luck) {
+    left_to_luck == @notebook.unproved_along(climb)
   }
 
   // No game is lost from the start.

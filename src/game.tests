@@ -41,6 +41,14 @@ test "a silent climb is lucky until the trials have proved it" (seed: u64) {
   expect game.climb(way_up).ending == :flawless
 }
 
+test "a step that's deduced isn't left to luck, though no trial took it" {
+  var game = Game(:cottage, 7)
+  climb = helpers.boards("2M 4M 6M 8M 10M")
+  expect game.climb(climb).ending == :lucky(4)
+  expect game.try_run(helpers.boards("2M 3L 4M")) == 1
+  expect game.climb(climb).ending == :lucky(3)
+}
+
 test "any creak at night is heard" (seed: u64) {
   game = Game(:cottage, seed)
   climb = helpers.boards("2M 4M 6M 8M 10M")

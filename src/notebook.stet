@@ -78,8 +78,15 @@ pub fn Notebook.steps_marked(self, mark: Mark) -> List<Step> {
   steps.filter(step => @mark(step) == mark)
 }
 
+// The number of these boards' steps that could creak, for all that the trials show.
+pub spec fn Notebook.unproved_along(self, boards: [Board]) -> Int {
+  range_list(1, boards.size)
+    .count(i => @proved_mark(Step { from: boards[i - 1], to: boards[i] }) is not :safe)
+}
+
 // Counts the steps that aren't marked safe.
 pub fn Notebook.count_risks(self, boards: [Board]) -> Size {
+  claim result == @unproved_along(boards)
   claim (result == 0) == stride.steps_along(boards).all(step => @mark(step) is :safe)
   claim every layout: List<Row> {
     if @admits(layout) and result == 0 { is_silent(layout, boards) }

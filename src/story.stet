@@ -157,6 +157,16 @@ pub fn climb(night: Night) -> Text {
 fn footfall(place: Str, moment: Str) -> Text { "  {place.pad_end(14)}{moment}" }
 
 pub fn verdict(night: Night) -> Text {
+  claim result.starts_with("FLAWLESS.") == (night.ending is :flawless)
+  claim if night.ending is :lucky(guesses) {
+    result.starts_with("UNHEARD. A silent climb, with {guesses.with_commas()} step")
+  }
+
+  claim if night.ending is :heard(creaks) {
+    result.starts_with("GROUNDED, by {creaks.with_commas()} creak")
+      and result.ends_with(route(night.stairs.way_up))
+  }
+
   match night.ending {
     :flawless => "FLAWLESS. A silent climb, and you'd proved every step of it."
     :lucky(guesses) =>
