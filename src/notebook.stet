@@ -2,7 +2,7 @@
 // staircase, so it can't give anything away.
 import ./beams { Frame, Row, is_layout, is_silent, shares_beam }
 import ./deduction { Trial, Window, explains, stay_within, window_at }
-import ./stride { Board, Side, Step }
+import ./stride { Board, Step, is_step_up }
 
 pub type Mark = safe | creaky | unknown
 
@@ -70,12 +70,11 @@ pub fn Notebook.mark(self, step: Step) -> Mark {
 
 // Returns each pair with this mark once, as a step up, from the bottom of the stairs to the top.
 pub fn Notebook.steps_marked(self, mark: Mark) -> List<Step> {
-  var steps = List<Step>()
-  for tread in 1..=@treads {
-    for side in Side.all { steps.append(Board { tread, side }.steps_up(@treads)) }
+  claim every step: Step {
+    result.has(step) == (is_step_up(step, @treads) and @proved_mark(step) == mark)
   }
 
-  steps.filter(step => @mark(step) == mark)
+  stride.all_steps_up(@treads).filter(step => @mark(step) == mark)
 }
 
 // The number of these boards' steps that could creak, for all that the trials show.

@@ -4,7 +4,7 @@ import ./beams { Frame }
 import ./command { Unreadable }
 import ./game { House, Night }
 import ./notebook { Mark, Notebook }
-import ./stride { Board, Misstep, Step, max_run_boards }
+import ./stride { Board, Misstep, Step, is_step_up, max_run_boards }
 
 table beam_names(frame: Frame) -> Str {
   :two_beams   => "two hidden beams, ash and beech"
@@ -59,11 +59,32 @@ pub fn trial(run: [Board], creaks: Size) -> Text {
 
 fn route(boards: [Board]) -> Text { boards.map(board => "{board}").join(" ") }
 
+const nothing_new = "That settles no new pair yet, but you note it down."
+
 pub fn discoveries(before: Notebook, after: Notebook) -> Text {
+  // Each list has just the pairs that have its mark now, and had none before.
+  claim before step_lines(mark, listed) {
+    every step: Step {
+      listed.has(step)
+        == (is_step_up(step, after.treads)
+          and after.proved_mark(step) == mark
+          and before.proved_mark(step) is :unknown)
+    }
+  }
+
+  // Both lists are shown, and nothing else.
+  claim last step_lines(mark: :safe) returned safe_lines
+    and last step_lines(mark: :creaky) returned creaky_lines
+    and if safe_lines.is_empty() and creaky_lines.is_empty() {
+      result == nothing_new
+    } else {
+      result == (safe_lines + creaky_lines).join("\n")
+    }
+
   safe = after.steps_marked(:safe).filter(step => before.mark(step) is :unknown)
   creaky = after.steps_marked(:creaky).filter(step => before.mark(step) is :unknown)
   lines = step_lines(:safe, safe) + step_lines(:creaky, creaky)
-  if lines.is_empty() { return "That settles no new pair yet, but you note it down." }
+  if lines.is_empty() { return nothing_new }
   lines.join("\n")
 }
 
@@ -88,17 +109,35 @@ table heading(mark: Mark) -> Str {
   :unknown => "Not proved:"
 }
 
+claim every mark: Mark {
+  (heading(mark) == "Proved safe:") == (mark is :safe)
+    and (heading(mark) == "Proved creaky:") == (mark is :creaky)
+}
+
 // As many as fit in 80 columns.
 const steps_per_line = 7
 
 fn step_lines(mark: Mark, steps: [Step]) -> List<Text> {
+  // The steps are listed in order, under the heading for their mark.
+  claim result.size == steps.size.ceil_div(steps_per_line)
+  claim every i, line in result {
+    line == step_line(
+      if i == 0 { heading(mark) } else { "" },
+      steps[i * steps_per_line..].first_items(steps_per_line),
+    )
+  }
+
   var lines = List<Text>()
   for chunk in steps.chunks(steps_per_line) {
     label = if lines.is_empty() { heading(mark) } else { "" }
-    lines.push("  {label.pad_end(16)}{chunk.map(step => "{step}").join("  ")}")
+    lines.push(step_line(label, chunk))
   }
 
   lines
+}
+
+fn step_line(label: Str, steps: [Step]) -> Text {
+  "  {label.pad_end(16)}{steps.map(step => "{step}").join("  ")}"
 }
 
 pub fn prompt(trials_left: Int) -> Text {

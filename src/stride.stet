@@ -53,6 +53,10 @@ pub fn Board.steps_up(self, treads: Size) -> List<Step> {
     step.from == self and @tread < step.to.tread <= treads and can_reach(self, step.to)
   }
 
+  claim every step: Step {
+    if step.from == self and is_step_up(step, treads) { result.has(step) }
+  }
+
   claim result.is_empty() == (@tread >= treads)
 
   if @tread >= treads { return [] }
@@ -63,6 +67,24 @@ pub fn Board.steps_up(self, treads: Size) -> List<Step> {
     Step { from: self, to: Board { tread: @tread + 2, side: @side } },
   ]
   nearby.filter(step => step.to.tread <= treads and step.is_within_stride())
+}
+
+// Returns the steps that lead up from any board, from the bottom of the stairs to the top.
+pub fn all_steps_up(treads: Size) -> List<Step> {
+  claim every step: Step { result.has(step) == is_step_up(step, treads) }
+
+  var steps = List<Step>()
+  for below in 0..treads {
+    invariant every step: Step {
+      steps.has(step) == (is_step_up(step, treads) and step.from.tread <= below)
+    }
+
+    for side in Side.all {
+      steps.append(Board { tread: below + 1, side }.steps_up(treads))
+    }
+  }
+
+  steps
 }
 
 // Feet take turns, so each board makes a step with the one after it.
@@ -132,6 +154,10 @@ pub fn Board.is_near_landing(self, treads: Size) -> Bool { @tread >= treads - 1 
 pub spec fn can_reach(from: Board, to: Board) -> Bool {
   from.tread != to.tread
     and (to.tread - from.tread).abs() + (Int(to.side) - Int(from.side)).abs() <= 2
+}
+
+pub spec fn is_step_up(step: Step, treads: Int) -> Bool {
+  step.from.tread < step.to.tread <= treads and can_reach(step.from, step.to)
 }
 
 pub spec fn is_walk(boards: [Board], treads: Int) -> Bool {

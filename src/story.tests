@@ -1,0 +1,9 @@
+import ./helpers
+
+test "a long list of steps goes on below its heading, and loses none" {
+  steps = stride.steps_along(helpers.boards("1L 2L 3L 4L 5L 6L 7L 8L 9L"))
+  expect step_lines(:creaky, steps) == [
+    "  Proved creaky:  1L-2L  2L-3L  3L-4L  4L-5L  5L-6L  6L-7L  7L-8L",
+    "                  8L-9L",
+  ]
+}
