@@ -33,6 +33,10 @@ fn cell(notebook: Notebook, board: Board) -> Text {
 }
 
 fn slot(notebook: Notebook, step: Step) -> Text {
+  claim (result == "+{step.to}") == (notebook.proved_mark(step) is :safe)
+  claim (result == "x{step.to}") == (notebook.proved_mark(step) is :creaky)
+  claim (result == ".") == (notebook.proved_mark(step) is :unknown)
+
   match notebook.mark(step) {
     :safe => "+{step.to}"
     :creaky => "x{step.to}"

@@ -1,6 +1,6 @@
 // The sentences that the player reads.
 import printf
-import ./beams { Frame }
+import ./beams { Frame, Row, shares_beam }
 import ./command { Unreadable }
 import ./game { House, Night }
 import ./notebook { Mark, Notebook }
@@ -89,18 +89,45 @@ pub fn discoveries(before: Notebook, after: Notebook) -> Text {
 }
 
 pub fn plan(notebook: Notebook, steps: [Step]) -> Text {
+  // Each list has just the plan's steps that have its mark.
+  claim before step_lines(mark, listed) {
+    listed == steps.filter(step => notebook.proved_mark(step) == mark)
+  }
+
+  // The outlook and all three lists are shown, and nothing else.
+  claim last step_lines(mark: :safe) returned safe_lines
+    and last step_lines(mark: :creaky) returned creaky_lines
+    and last step_lines(mark: :unknown) returned other_lines
+    and result
+      == "Your legs can manage that, {outlook(notebook, steps)}.\n"
+        + (safe_lines + creaky_lines + other_lines).join("\n")
+
+  lines =
+    Mark.all.flat_map(mark => step_lines(mark, steps.filter(step => notebook.mark(step) == mark)))
+  "Your legs can manage that, {outlook(notebook, steps)}.\n{lines.join("\n")}"
+}
+
+fn outlook(notebook: Notebook, steps: [Step]) -> Str {
+  claim (result == "and it's sure to be silent")
+    == every step in steps { notebook.proved_mark(step) is :safe }
+  claim (result == "but it would creak")
+    == any step in steps { notebook.proved_mark(step) is :creaky }
+
+  // Whoever is promised silence gets it, however the beams really lie.
+  claim every layout: List<Row> {
+    if notebook.admits(layout) and result.contains("silent") {
+      every step in steps { not shares_beam(layout, step) }
+    }
+  }
+
   marks = steps.map(step => notebook.mark(step))
-  outlook = if marks.has(:creaky) {
+  if marks.has(:creaky) {
     "but it would creak"
   } else if marks.has(:unknown) {
     "but it's a gamble"
   } else {
     "and it's sure to be silent"
   }
-
-  lines =
-    Mark.all.flat_map(mark => step_lines(mark, steps.filter(step => notebook.mark(step) == mark)))
-  "Your legs can manage that, {outlook}.\n{lines.join("\n")}"
 }
 
 table heading(mark: Mark) -> Str {
