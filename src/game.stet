@@ -18,6 +18,12 @@ pub type Game { pub readonly house: House, pub readonly notebook: Notebook, stai
   claim @notebook.trials.size <= @house.trials
   // Each count in the notebook is exact for the real beams.
   claim @notebook.admits(@stairs.layout)
+  // The beams never move, and no trial is forgotten or given back.
+  claim every method {
+    @stairs == old @stairs
+      and @house == old @house
+      and (old @notebook.trials).is_prefix_of(@notebook.trials)
+  }
 
 pub data OutOfTrials {}
 

@@ -18,7 +18,14 @@ data Options {
 
 Options is cli.Cli { house as "--house" }
 
+// There's one staircase and one climb. Once that has uncovered the beams, no line is answered.
+claim before Game.new(_, _) { not Game.new called }
+claim before Game.climb(_, _) { not Game.climb returned _ }
+claim before session.respond(_, _) { not Game.climb returned _ }
+
 fn play(house: House, seed: u64) {
+  claim after session.respond(_, _) returned some(reply) { Console.print(reply.text) called }
+
   var game = Game(house, seed), input = io.stdin()
   Console.print("{story.opening(house, seed)}\n\n{story.rules(house)}")
   loop {

@@ -38,3 +38,13 @@ test "a wrong option exits with 2" with scenarios {
     expect result.exit_code == 2 and result.stdout == ""
   })
 }
+
+test "no line is answered after the climb, whether it's heard or not" with scenarios {
+  climb = each("climb 2M 4M 6M 8M 10M", "climb 1L 3L 5L 7L 9L 11L")
+  with_program(() => {
+    lines = "climb 1L\n{climb}\n"
+    once = run_command("--seed 7", input: lines)
+    expect once.exit_code == 0 and once.stdout.count("The beam under each board") == 1
+    expect run_command("--seed 7", input: "{lines}try 1L 2L\nclimb 2L 4L 6L 8L 10L\n") == once
+  })
+}

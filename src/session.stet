@@ -4,12 +4,25 @@ import ./command { Command, Unreadable }
 import ./game { Game, OutOfTrials }
 import ./notebook { Notebook }
 import ./story
-import ./stride { Board, Misstep }
+import ./stride { Board, Misstep, is_climb, is_run }
 
 pub data Reply { text: Text, ends_game: Bool = false }
 
 // Returns none for a line with no words.
 pub fn respond(edit game: Game, line: Str) -> Reply? {
+  claim (result is none) == (command.parse(line) returns none)
+
+  // An accepted climb ends the game, and so does quitting, but no other line.
+  claim (result is some(reply) and reply.ends_game)
+    == (makes_climb(old game, line) or command.parse(line) returns some(:quit))
+
+  // An accepted trial costs one trial, and any other line changes nothing.
+  claim if makes_trial(old game, line) {
+    game.trials_left() == (old game).trials_left() - 1
+  } else {
+    identical(game, old game)
+  }
+
   obey(edit game, try command.parse(line)) catch refusal {
     text: Text = match refusal {
       Unreadable(reason) => story.unreadable(reason)
@@ -50,4 +63,14 @@ fn review_plan(notebook: Notebook, climb: [Board]) -> Text {
 fn play_night(game: Game, climb: [Board]) -> Text {
   night = game.climb(climb)
   "{story.climb(night)}\n\n{chart.beams(night)}\n\n{story.verdict(night)}"
+}
+
+pub spec fn makes_trial(game: Game, line: Str) -> Bool {
+  command.parse(line) returns some(:run(boards))
+    and is_run(boards, game.house.treads)
+    and game.trials_left() > 0
+}
+
+pub spec fn makes_climb(game: Game, line: Str) -> Bool {
+  command.parse(line) returns some(:climb(boards)) and is_climb(boards, game.house.treads)
 }
