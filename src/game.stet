@@ -39,6 +39,9 @@ pub fn Game.new(house: House, seed: u64) -> Game {
 
 pub fn Game.trials_left(self) -> Int { @house.trials - @notebook.trials.size }
 
+// Lets other modules' claims speak of the beams, which their code can't read.
+pub spec fn Game.real_creaks(self, boards: [Board]) -> Int { creaks_along(@stairs.layout, boards) }
+
 // Walks a short run by day, and returns the number of creaks.
 pub fn Game.try_run(edit self, run: [Board]) -> Size {
   claim @stairs == old @stairs and @house == old @house

@@ -29,6 +29,8 @@ fn play(house: House, seed: u64) {
   var game = Game(house, seed), input = io.stdin()
   Console.print("{story.opening(house, seed)}\n\n{story.rules(house)}")
   loop {
+    invariant not Game.climb returned _  // It's still the afternoon.
+
     Console.print("\n{story.prompt(game.trials_left())}")
     line = input.read_line() else {
       Console.print(story.farewell)

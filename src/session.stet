@@ -15,12 +15,52 @@ pub fn respond(edit game: Game, line: Str) -> Reply? {
   // An accepted climb ends the game, and so does quitting, but no other line.
   claim (result is some(reply) and reply.ends_game)
     == (makes_climb(old game, line) or command.parse(line) returns some(:quit))
+  claim (Game.climb returned _) == makes_climb(old game, line)
 
   // An accepted trial costs one trial, and any other line changes nothing.
   claim if makes_trial(old game, line) {
     game.trials_left() == (old game).trials_left() - 1
   } else {
     identical(game, old game)
+  }
+
+  // A trial's reply has its exact count, and what the notebook has just gained.
+  claim if makes_trial(old game, line) and command.parse(line) returns some(:run(run)) {
+    last story.trial(walked, creaks) returned heard
+      and walked == run
+      and creaks == game.real_creaks(run)
+      and last story.discoveries(earlier, later) returned news
+      and identical(earlier, old game.notebook)
+      and identical(later, game.notebook)
+      and result is some(reply)
+      and reply.text == "{heard}\n{news}"
+  }
+
+  // A plan's reply is the review of all its steps, by the notebook as it stands.
+  claim if command.parse(line) returns some(:plan(climb)) and is_climb(climb, game.house.treads) {
+    last story.plan(notes, steps) returned review
+      and identical(notes, game.notebook)
+      and steps == stride.steps_along(climb)
+      and result is some(reply)
+      and reply.text == review
+  }
+
+  claim if command.parse(line) returns some(:notes) {
+    last chart.notes(notes) returned drawing
+      and identical(notes, game.notebook)
+      and result is some(reply)
+      and reply.text == drawing
+  }
+
+  // A climb's reply ends with the verdict on that climb.
+  claim if makes_climb(old game, line) and command.parse(line) returns some(:climb(climb)) {
+    last Game.climb(played, climbed) returned night
+      and identical(played, game)
+      and climbed == climb
+      and last story.verdict(judged) returned verdict
+      and judged == night
+      and result is some(reply)
+      and reply.text.ends_with(verdict)
   }
 
   obey(edit game, try command.parse(line)) catch refusal {

@@ -48,6 +48,14 @@ pub fn rules(house: House) -> Text {
 }
 
 pub fn trial(run: [Board], creaks: Size) -> Text {
+  claim if creaks == 0 {
+    result.ends_with(". Not a sound.")
+  } else {
+    result.ends_with(
+      ". You hear {creaks.with_commas()} {if creaks == 1 { "creak" } else { "creaks" }}."
+    )
+  }
+
   heard: Text = if creaks == 0 {
     "Not a sound"
   } else {
