@@ -2,6 +2,7 @@
 import cli
 import io
 import ./game { Game, House }
+import ./secrecy
 import ./session
 import ./story
 
@@ -25,6 +26,18 @@ claim before session.respond(_, _) { not Game.climb returned _ }
 
 fn play(house: House, seed: u64) {
   claim after session.respond(_, _) returned some(reply) { Console.print(reply.text) called }
+
+  // After the opening, nothing is printed but the prompts, the replies and the farewell.
+  claim before Console.print(text) {
+    not Console.print called
+      or (last story.prompt(_) returned prompt and text == "\n{prompt}")
+      or (last session.respond(_, _) returned some(reply) and text == reply.text)
+      or text == story.farewell
+  }
+
+  claim before story.prompt(shown) { last Game.trials_left(_) returned left and shown == left }
+  claim never uses Stdout except [Console.print]
+  claim never uses Log
 
   var game = Game(house, seed), input = io.stdin()
   Console.print("{story.opening(house, seed)}\n\n{story.rules(house)}")

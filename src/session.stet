@@ -105,12 +105,12 @@ fn play_night(game: Game, climb: [Board]) -> Text {
   "{story.climb(night)}\n\n{chart.beams(night)}\n\n{story.verdict(night)}"
 }
 
-pub spec fn makes_trial(game: Game, line: Str) -> Bool {
+spec fn makes_trial(game: Game, line: Str) -> Bool {
   command.parse(line) returns some(:run(boards))
     and is_run(boards, game.house.treads)
     and game.trials_left() > 0
 }
 
-pub spec fn makes_climb(game: Game, line: Str) -> Bool {
+spec fn makes_climb(game: Game, line: Str) -> Bool {
   command.parse(line) returns some(:climb(boards)) and is_climb(boards, game.house.treads)
 }
