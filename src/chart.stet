@@ -33,6 +33,7 @@ fn cell(notebook: Notebook, board: Board) -> Text {
 }
 
 fn slot(notebook: Notebook, step: Step) -> Text {
+  proved require notebook.covers(step)
   claim (result == "+{step.to}") == (notebook.proved_mark(step) is :safe)
   claim (result == "x{step.to}") == (notebook.proved_mark(step) is :creaky)
   claim (result == ".") == (notebook.proved_mark(step) is :unknown)

@@ -11,7 +11,8 @@ import ./stride { Step, Tread, can_reach }
 part proofs/deduction, proofs/completeness
 
 // A run, and the total that was heard.
-pub data Trial { steps: List<Step>, creaks: Size } where steps.all(step => step.is_within_stride())
+pub data Trial { steps: List<Step>, creaks: Size }
+  where steps.size > 0 and steps.all(step => step.is_within_stride())
 
 // The rows of one tread and of the two below it.
 pub data Window { two_below: Row, one_below: Row, top: Row }
@@ -78,7 +79,9 @@ fn sweep_up(frame: Frame, treads: Size, trials: [Trial]) -> List<List<Link>> {
     }
 
     invariant are_laid_right(layers, frame, trials) and lead_down(layers, trials)
-    invariant every guess in guesses { guess.is_reached(layers, i, trials) }
+    invariant every guess in guesses {
+      guess.has_counts(trials) and guess.is_reached(layers, i, trials)
+    }
 
     links = extend_all(guesses, frame, i + 1, trials)
     guesses = Set.of(links.map(link => link.to)).into_list()
@@ -89,6 +92,7 @@ fn sweep_up(frame: Frame, treads: Size, trials: [Trial]) -> List<List<Link>> {
 }
 
 fn extend_all(guesses: [Guess], frame: Frame, tread: Tread, trials: [Trial]) -> List<Link> {
+  proved require every guess in guesses { guess.has_counts(trials) }
   claim every layout: List<Row> {
     if frame.allows(row_at(layout, tread)) and has_guess(guesses, layout, tread - 1, trials) {
       has_link(result, layout, tread, trials)
@@ -106,6 +110,7 @@ fn extend_all(guesses: [Guess], frame: Frame, tread: Tread, trials: [Trial]) -> 
 }
 
 fn Guess.links(self, frame: Frame, tread: Tread, trials: [Trial]) -> List<Link> {
+  proved require @has_counts(trials)
   claim every layout: List<Row> {
     if frame.allows(row_at(layout, tread)) and @describes(layout, tread - 1, trials) {
       has_link(result, layout, tread, trials)
@@ -139,6 +144,8 @@ fn Guess.links(self, frame: Frame, tread: Tread, trials: [Trial]) -> List<Link> 
 fn Guess.window(self, top: Row) -> Window { Window { two_below: @one_below, one_below: @top, top } }
 
 fn Guess.extend(self, row: Row, tread: Tread, trials: [Trial]) -> Guess {
+  proved require @has_counts(trials)
+  claim result.unexplained.size == trials.size
   claim every layout: List<Row> {
     if @describes(layout, tread - 1, trials) and row == row_at(layout, tread) {
       result.describes(layout, tread, trials)
@@ -159,6 +166,8 @@ fn Guess.extend(self, row: Row, tread: Tread, trials: [Trial]) -> Guess {
 }
 
 fn Guess.can_add_up(self, tread: Tread, trials: [Trial]) -> Bool {
+  proved require @unexplained.size == trials.size
+  claim if result { @has_counts(trials) }
   claim every layout: List<Row> {
     if @describes(layout, tread, trials) { result }
   }

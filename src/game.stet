@@ -28,6 +28,7 @@ pub type Game { pub readonly house: House, pub readonly notebook: Notebook, stai
 pub data OutOfTrials {}
 
 pub fn Game.new(house: House, seed: u64) -> Game {
+  claim terminates
   claim result.house == house and result.trials_left() == house.trials
 
   Game {

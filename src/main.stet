@@ -1,4 +1,6 @@
 // The command line, and the loop that reads and prints lines. Only this module uses ports.
+must not panic
+
 import cli
 import io
 import ./game { Game, House }

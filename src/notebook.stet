@@ -2,7 +2,7 @@
 // staircase, so it can't give anything away.
 import ./beams { Frame, Row, is_layout, is_silent, shares_beam }
 import ./deduction { Trial, Window, explains, stay_within, window_at }
-import ./stride { Board, Step, is_step_up }
+import ./stride { Board, Step, can_reach, is_step_up, is_walk }
 
 pub type Mark = safe | creaky | unknown
 
@@ -34,6 +34,10 @@ pub fn Notebook.new(frame: Frame, treads: Size, take trials: List<Trial> = []) -
 // For all that the player has heard, the beams could lie like this.
 pub spec fn Notebook.admits(self, layout: [Row]) -> Bool {
   is_layout(layout, @frame, @treads) and explains(layout, @trials)
+}
+
+pub spec fn Notebook.covers(self, step: Step) -> Bool {
+  can_reach(step.from, step.to) and step.upper_tread() <= @treads
 }
 
 // What the trials prove about a step, going by every layout that fits them.
@@ -85,6 +89,7 @@ pub spec fn Notebook.unproved_along(self, boards: [Board]) -> Int {
 
 // Counts the steps that aren't marked safe.
 pub fn Notebook.count_risks(self, boards: [Board]) -> Size {
+  proved require is_walk(boards, @treads)
   claim result == @unproved_along(boards)
   claim (result == 0) == stride.steps_along(boards).all(step => @mark(step) is :safe)
   claim every layout: List<Row> {

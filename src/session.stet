@@ -10,6 +10,7 @@ pub data Reply { text: Text, ends_game: Bool = false }
 
 // Returns none for a line with no words.
 pub fn respond(edit game: Game, line: Str) -> Reply? {
+  claim terminates
   claim (result is none) == (command.parse(line) returns none)
 
   // An accepted climb ends the game, and so does quitting, but no other line.

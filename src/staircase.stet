@@ -52,18 +52,21 @@ fn pick<T: Copy>(choices: [T], edit rng: random.Rng) -> T {
 }
 
 pub fn Staircase.beam_under(self, board: Board) -> Beam {
+  proved require board.tread <= @layout.size
   claim result == beam_at(@layout, board)
 
   @layout[board.tread - 1].under(board.side)
 }
 
 pub fn Staircase.creaks(self, step: Step) -> Bool {
+  proved require step.upper_tread() <= @layout.size
   claim result == shares_beam(@layout, step)
 
   @beam_under(step.from) == @beam_under(step.to)
 }
 
 pub fn Staircase.count_creaks(self, boards: [Board]) -> Size {
+  proved require every board in boards { board.tread <= @layout.size }
   claim result == creaks_along(@layout, boards)
   claim result == stride.steps_along(boards).count(step => shares_beam(@layout, step))
   claim (result == 0) == is_silent(@layout, boards)

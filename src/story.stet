@@ -4,7 +4,7 @@ import ./beams { Frame, Row, shares_beam }
 import ./command { Unreadable }
 import ./game { House, Night }
 import ./notebook { Mark, Notebook }
-import ./stride { Board, Misstep, Step, is_step_up, max_run_boards }
+import ./stride { Board, Misstep, Step, is_climb, is_step_up, max_run_boards }
 
 table beam_names(frame: Frame) -> Str {
   :two_beams   => "two hidden beams, ash and beech"
@@ -70,6 +70,8 @@ fn route(boards: [Board]) -> Text { boards.map(board => "{board}").join(" ") }
 const nothing_new = "That settles no new pair yet, but you note it down."
 
 pub fn discoveries(before: Notebook, after: Notebook) -> Text {
+  proved require before.treads == after.treads
+
   // Each list has just the pairs that have its mark now, and had none before.
   claim before step_lines(mark, listed) {
     every step: Step {
@@ -97,6 +99,8 @@ pub fn discoveries(before: Notebook, after: Notebook) -> Text {
 }
 
 pub fn plan(notebook: Notebook, steps: [Step]) -> Text {
+  proved require every step in steps { notebook.covers(step) }
+
   // Each list has just the plan's steps that have its mark.
   claim before step_lines(mark, listed) {
     listed == steps.filter(step => notebook.proved_mark(step) == mark)
@@ -116,6 +120,7 @@ pub fn plan(notebook: Notebook, steps: [Step]) -> Text {
 }
 
 fn outlook(notebook: Notebook, steps: [Step]) -> Str {
+  proved require every step in steps { notebook.covers(step) }
   claim (result == "and it's sure to be silent")
     == every step in steps { notebook.proved_mark(step) is :safe }
   claim (result == "but it would creak")
@@ -202,6 +207,8 @@ table creak_moment(creaks_so_far: Int) -> Str {
 }
 
 pub fn climb(night: Night) -> Text {
+  proved require is_climb(night.climb, night.stairs.layout.size)
+
   var lines: List<Text> = [
     "It's ten past two. You shut the front door and take off your shoes.",
     "",

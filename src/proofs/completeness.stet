@@ -9,6 +9,10 @@ spec fn Guess.is_hall(self, trials: [Trial]) -> Bool {
     and every i, trial in trials { @unexplained.get(i) == trial.creaks }
 }
 
+spec fn Guess.has_counts(self, trials: [Trial]) -> Bool {
+  @unexplained.size == trials.size and every creaks in @unexplained { creaks >= 0 }
+}
+
 spec fn Guess.explains_all(self, trials: [Trial]) -> Bool {
   every i in 0..trials.size { @unexplained.get(i) == 0 }
 }
@@ -26,6 +30,7 @@ spec fn Guess.follows(self, below: Guess, tread: Int, trials: [Trial]) -> Bool {
 
 spec fn Link.is_laid_right(self, frame: Frame, tread: Int, trials: [Trial]) -> Bool {
   frame.allows(@to.top)
+    and @to.has_counts(trials)
     and @to.follows(@from, tread, trials)
     and if stay_within(trials, tread) { @to.explains_all(trials) }
 }
