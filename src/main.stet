@@ -27,6 +27,12 @@ claim before Game.climb(_, _) { not Game.climb returned _ }
 claim before session.respond(_, _) { not Game.climb returned _ }
 
 fn play(house: House, seed: u64) {
+  // The afternoon goes on until a reply ends it or the input runs out, and each reply is printed.
+  claim if succeeds {
+    (last session.respond(_, _) returned some(reply) and reply.ends_game)
+      or io.Reader.read_line returned none
+  }
+
   claim after session.respond(_, _) returned some(reply) { Console.print(reply.text) called }
 
   // After the opening, nothing is printed but the prompts, the replies and the farewell.
