@@ -8,6 +8,7 @@ import subprocess
 
 HOUSES = {"cottage": (11, "ABC", 5), "townhouse": (11, "AB", 6), "manor": (15, "AB", 8)}
 BOARD = r"\d+[LMR]"
+IS_SAFE = {"Proved safe": True, "Proved creaky": False, "Not proved": None}
 
 # Long runs over the same treads leave the notebook the most to keep track of.
 HARDEST_RUNS = [
@@ -55,13 +56,23 @@ def uncovered_beams(night, treads, letters):
     return beams
 
 
+def listed_steps(reply):
+    """Returns each pair that the reply lists, with the heading that it's under."""
+    parts = re.split("(Proved safe|Proved creaky|Not proved):", reply)
+    return [
+        (pair, heading)
+        for heading, pairs in zip(parts[1::2], parts[2::2])
+        for pair in re.findall(f"({BOARD})-({BOARD})", pairs)
+    ]
+
+
 def printed_marks(replies, notes):
     """Returns whether each marked pair is safe. The replies and the chart have to agree."""
     announced, charted = {}, {}
     for reply in replies:
-        for part in reply.split("Proved ")[1:]:
-            for pair in re.findall(f"({BOARD})-({BOARD})", part):
-                announced[pair] = part.startswith("safe")
+        for pair, heading in listed_steps(reply):
+            assert pair not in announced
+            announced[pair] = IS_SAFE[heading]
     for low, cell in re.findall(rf"\[({BOARD})\]([^|\n]*)", notes):
         for sign, high in re.findall(f"([+x])({BOARD})", cell):
             charted[low, high] = sign == "+"
@@ -69,16 +80,25 @@ def printed_marks(replies, notes):
     return charted
 
 
-def play(house, seed, runs):
+def check_plan(review, steps, marks):
+    listed = [(pair, IS_SAFE[heading]) for pair, heading in listed_steps(review)]
+    known = [marks.get(step) for step in steps]
+    assert sorted(listed) == sorted(zip(steps, known))
+    assert ("sure to be silent" in review) == all(known)
+    assert ("would creak" in review) == (False in known)
+
+
+def play(house, seed, runs, climb):
+    """Returns the first word of the verdict, and a silent climb."""
     print(house, seed)
     treads, letters, _ = HOUSES[house]
-    climb = [f"{number}M" for number in range(2, treads, 2)]
     command = [os.environ["PROGRAM"], "--house", house, "--seed", str(seed)]
     with subprocess.Popen(command, stdin=subprocess.PIPE, stdout=subprocess.PIPE, text=True) as game:
         read_reply(game)
         replies = [ask(game, "try", *run) for run in runs]
         assert "tiptoe" not in ask(game, "try 1L 2L")
         notes = ask(game, "notes")
+        review = ask(game, "plan", *climb)
         night = ask(game, "climb", *climb)
     assert game.returncode == 0
 
@@ -89,20 +109,47 @@ def play(house, seed, runs):
 
     for run, reply in zip(runs, replies):
         assert (f"You hear {creaks(run)} creak" if creaks(run) else "Not a sound") in reply
-    for pair, is_safe in printed_marks(replies, notes).items():
+    marks = printed_marks(replies, notes)
+    for pair, is_safe in marks.items():
         assert is_safe == (creaks(pair) == 0)
 
+    steps = list(zip(climb, climb[1:]))
+    check_plan(review, steps, marks)
+
+    assert re.findall(f"({BOARD})-({BOARD}) +CREAK", night) == list(filter(creaks, steps))
     assert night.count("CREAK") == creaks(climb)
     assert ("GROUNDED" in night) == (creaks(climb) > 0)
     if creaks(climb):
         way_up = night.splitlines()[-1].split()
         assert creaks(way_up) == 0 and tread(way_up[0]) <= 2 and tread(way_up[-1]) >= treads - 1
         assert all(tread(a) < tread(b) and in_stride(a, b) for a, b in zip(way_up, way_up[1:]))
+        return "GROUNDED", way_up
+
+    if left_to_luck := sum(step not in marks for step in steps):
+        assert f"UNHEARD. A silent climb, with {left_to_luck} step" in night
+        return "UNHEARD", climb
+
+    assert "FLAWLESS" in night
+    return "FLAWLESS", climb
+
+
+def up_the_middle(treads):
+    return [f"{number}M" for number in range(2, treads, 2)]
 
 
 for house, (treads, _, trials) in HOUSES.items():
+    verdicts = set()
     for seed in range(40):
         rng = random.Random(seed)
-        play(house, seed, [random_run(treads, rng) for _ in range(trials)])
+        runs = [random_run(treads, rng) for _ in range(trials)]
+        verdict, way_up = play(house, seed, runs, up_the_middle(treads))
+        verdicts.add(verdict)
 
-play("manor", 140, HARDEST_RUNS)
+        # Play again with the silent climb, after walking none of it, some or all.
+        rehearsal = [way_up[at : at + 5] for at in range(0, len(way_up) - 1, 4)][: seed % 4]
+        verdict, _ = play(house, seed, (rehearsal + runs)[:trials], way_up)
+        assert verdict != "GROUNDED"
+        verdicts.add(verdict)
+    assert verdicts == {"GROUNDED", "UNHEARD", "FLAWLESS"}
+
+play("manor", 140, HARDEST_RUNS, up_the_middle(15))
