@@ -5,6 +5,15 @@ test "boards may be in either case, with spaces, commas or hyphens between them"
   expect parse(line) == :run(helpers.boards("1L 2M 4M"))
 }
 
+test "each command but climb can be cut to its first letter" {
+  expect parse(each("plan 1L", "P 1L")) == :plan(helpers.boards("1L"))
+  expect parse(each("notes", "n")) == :notes
+  expect parse(each("help", "h", "?")) == :help
+  expect parse(each("quit", "q")) == :quit
+  expect parse("CLIMB 1L") == :climb(helpers.boards("1L"))
+  expect parse("c 1L") fails :unknown_command("c")
+}
+
 test "a blank line isn't a command" { expect parse(each("", " \t")) is none }
 
 test "a line that can't be read says which word is wrong" {

@@ -48,3 +48,19 @@ test "no line is answered after the climb, whether it's heard or not" with scena
     expect run_command("--seed 7", input: "{lines}try 1L 2L\nclimb 2L 4L 6L 8L 10L\n") == once
   })
 }
+
+test "the prompt counts the trials down, and a blank or refused line repeats it" with scenarios {
+  with_program(() => {
+    output = run_command("--seed 7", input: "\ntry 1L\n" + "try 1L 2L\n".repeat(5)).stdout
+    expect output.lines().filter(line => line.starts_with("[")) == [
+      "[5 trials left]",
+      "[5 trials left]",
+      "[5 trials left]",
+      "[4 trials left]",
+      "[3 trials left]",
+      "[2 trials left]",
+      "[1 trial left]",
+      "[Your parents are back, so no trials are left. How will you climb?]",
+    ]
+  })
+}

@@ -42,6 +42,14 @@ test "a trial reports only what's newly proved" {
   expect reply_to(["try 2M 4M"; 2]).text.ends_with("settles no new pair yet, but you note it down.")
 }
 
+test "one total can prove both a safe pair and a creaky one" {
+  expect reply_to(["try 3L 5L 3L 1L"]).text == """
+    You tiptoe 3L 5L 3L 1L. You hear 2 creaks.
+      Proved safe:    1L-3L
+      Proved creaky:  3L-5L
+    """
+}
+
 test "a climb that's refused doesn't end the game" {
   (line, text) = each(
     ("climb", "Name each board of the climb, from the bottom up."),

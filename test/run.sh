@@ -14,3 +14,9 @@ grep -q "isn't a command" out
 grep -q '^A trial is 2 to 5 boards, as in' out
 test "$(tail -n 2 out)" = '[3 trials left]
 You decide to stay in tonight.'
+
+# A folder is input that can't be read.
+status=0
+"$PROGRAM" < . > out 2> err || status=$?
+test "$status" = 2
+grep -q 'standard input' err
