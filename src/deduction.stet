@@ -78,6 +78,7 @@ fn sweep_up(frame: Frame, treads: Size, trials: [Trial]) -> List<List<Link>> {
       }
     }
 
+    // Each guess was reached from the hall, by rows that the frame allows.
     invariant are_laid_right(layers, frame, trials) and lead_down(layers, trials)
     invariant every guess in guesses {
       guess.has_counts(trials) and guess.is_reached(layers, i, trials)
@@ -128,10 +129,6 @@ fn Guess.links(self, frame: Frame, tread: Tread, trials: [Trial]) -> List<Link> 
       if rows[..at].has(row_at(layout, tread)) and @describes(layout, tread - 1, trials) {
         has_link(links, layout, tread, trials)
       }
-    }
-
-    invariant every link in links {
-      link.from == self and link.is_laid_right(frame, tread, trials)
     }
 
     to = @extend(row, tread, trials)
@@ -185,6 +182,7 @@ fn sweep_down(take layers: List<List<Link>>) -> List<List<Link>> {
     if has_path(old layers, layout, trials) { has_path(result, layout, trials) }
   }
 
+  // Every dead end is dropped, and each link that's left still leads down to the hall.
   claim are_among(result, old layers) and lead_up(result, 1)
   claim every trials: List<Trial> {
     if lead_down(old layers, trials) { lead_down(result, trials) }

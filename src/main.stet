@@ -4,7 +4,7 @@ must not panic
 import cli
 import io
 import ./game { Game, House }
-import ./secrecy
+import ./secrecy  // Nothing calls it, but this has it proved with the program.
 import ./session
 import ./story
 

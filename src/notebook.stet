@@ -12,6 +12,7 @@ pub type Notebook {
   pub readonly trials: List<Trial>,
   windows: List<Set<Window>>,
 }
+  // The windows are just those of the layouts that fit the trials.
   claim @windows.size == @treads
   claim every layout: List<Row> {
     if is_layout(layout, @frame, @treads) and explains(layout, @trials) {

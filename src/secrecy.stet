@@ -44,6 +44,8 @@ pub fn stay_alike(edit one: Game, edit other: Game, line: Str) -> ProofOnly<Bool
   spec must_agree = look_alike(one, other) and not may_tell_apart(order, one, other)
   reply = session.respond(edit one, line)
   other_reply = session.respond(edit other, line)
+
+  // Both notebooks gain the same trial, or neither gains one.
   prove if must_agree { one.notebook.trials.size == other.notebook.trials.size }
   prove if must_agree {
     one.notebook.trials.last()?.creaks == other.notebook.trials.last()?.creaks
