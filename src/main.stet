@@ -35,9 +35,11 @@ fn play(house: House, seed: u64) {
 
   claim after session.respond(_, _) returned some(reply) { Console.print(reply.text) called }
 
-  // After the opening, nothing is printed but the prompts, the replies and the farewell.
+  // Nothing is printed but the opening, the prompts, the replies and the farewell.
   claim before Console.print(text) {
-    not Console.print called
+    (last story.opening(_, _) returned opening
+        and last story.rules(_) returned rules
+        and text == "{opening}\n\n{rules}")
       or (last story.prompt(_) returned prompt and text == "\n{prompt}")
       or (last session.respond(_, _) returned some(reply) and text == reply.text)
       or text == story.farewell
