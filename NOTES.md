@@ -7,14 +7,20 @@
 - **How long is a stride, a short run or an afternoon?** The spec gives no numbers. README.md has
   the ones that were chosen.
 - **Does a single creak lose the night?** Here it does, since the climb is meant to be silent.
+- **Should the seed be shown before the climb?** Here it's in the title, so that a staircase can be
+  passed on. A player could use it to uncover the beams in a second run of the program.
 
 ## Rules that must always hold
 1. The count that I hear is exact: one creak for each step that puts both my feet on one beam.
 2. The beams never move. The stairs that I climb at night are the ones that I studied.
-3. My notebook calls a pair of boards safe, or creaky, only when my trials prove it.
+3. My notebook calls a pair of boards safe, or creaky, only when my trials prove it, and it misses
+   no pair within my stride that they prove. The same goes for what I read after a trial or a plan.
 4. Every staircase has a silent climb that my legs can manage.
 5. I get to bed unheard exactly when my climb is whole, within my stride, and never creaks.
 6. I get just the trials that I was promised, and a line that's refused costs me nothing.
+7. By day, the replies tell me nothing about the beams but what follows from my trials' totals.
+8. I get one climb. It uncovers the beams, and ends the game.
+9. The steps that the ending says I left to luck are just those that my trials hadn't proved safe.
 
 ## Other rules
 - The hall and the landing are solid, so stepping off one or onto the other never creaks. Nor does

@@ -36,19 +36,32 @@ counts twice, which lets one total answer two questions. With `--seed 7`:
       Proved creaky:  3L-5L
 
 ## What's proved
-These hold for the game's logic, whenever it returns an answer.
-- Every creak count, by day and at night, is exact for the beams, and no trial moves them.
-- A pair is marked safe, or creaky, only if that's so for every way that the beams could lie and
-  still fit your trials.
+The proofs start from the command that your line is read as.
+- The total that you're told, after a trial or in the night's verdict, is exact for the beams, and
+  no trial moves them.
+- A step is marked safe, or creaky, exactly when that's so for every way that the beams could lie
+  and still fit your trials. So no mark is wrong and none is missed, on any number of treads.
+- A trial lists under "Proved safe" and "Proved creaky" just the steps that it newly proves. A plan
+  lists each of its steps under the right heading, and is "sure to be silent" exactly when all of
+  them are proved safe. These proofs stop at the heading and the steps that go on each line.
 - Every staircase has a silent climb within your stride, and the game accepts it and lets you win.
 - A climb is accepted exactly when it's whole, upward and within your stride, and you're heard
-  exactly when it creaks. If all of its steps are marked safe, it's silent.
-- You get just your house's number of trials, and a command that's refused changes nothing.
+  exactly when it creaks. It's "FLAWLESS" exactly when all of its steps were proved safe. For any
+  other silent climb, the number "left to luck" is the number that weren't.
+- There's one staircase and one climb. An accepted climb ends the game, and no line is answered
+  after it. No other line ends the game but `quit`.
+- By day you hear only the totals. As long as two staircases in one house give the same totals, any
+  line but an accepted climb gets the same reply on both, even if it's refused. This leaves out how
+  long a reply takes, and the seed in the title, with which you can replay the staircase.
+- You get just your house's number of trials, and any line but an accepted trial changes nothing.
+- Every reply is finished and printed, and the program never panics. This leaves out running out of
+  memory, and input or output that breaks.
 
 ## What's only tested
-- That the notebook misses no pair that the trials prove. It's compared with a list of every layout
-  of five treads.
-- Reading your lines, and all the words and drawings that are printed. A script plays whole games,
-  and checks the counts, marks and climbs that it reads against the beams shown at the end.
-- That the program always answers, and doesn't crash. Indexes and arithmetic that aren't proved are
-  checked as it runs.
+- Reading the options and your lines, and the exit codes.
+- Spelling out boards and steps, and the wording of the rules, the prompts and the refusals.
+- Laying out the chart in `notes`. The sign for a step is proved, but not where it's put.
+- The night's step-by-step story, and the drawing of the beams.
+
+A script plays whole games in each house, to all three endings. It checks the counts, marks, plans
+and verdicts that it reads against each other, and against the beams shown at the end.
