@@ -19,4 +19,4 @@ You decide to stay in tonight.'
 status=0
 "$PROGRAM" < . > out 2> err || status=$?
 test "$status" = 2
-grep -q 'standard input' err
+test "$(cat err)" = "creaky-stairs: standard input: it's a folder"
