@@ -69,7 +69,10 @@ fn play(house: House, seed: u64) {
 fn main() -> u8 {
   options = cli.read<Options>(program) catch e { return cli.report(e) }
   seed = options.seed else u64(Random.below(random_seeds))
-  play(options.house, seed) catch e { return io.report(2, "{program}: {e}") }
+  play(options.house, seed) catch e {
+    io.print_error("{program}: {e.unquoted()}")
+    return 2
+  }
 
   0
 }
