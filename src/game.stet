@@ -13,7 +13,12 @@ pub table House | frame: Frame | treads: Size | trials: Size {
   manor         | :two_beams   | 15           | 8
 }
 
-pub type Game { pub readonly house: House, pub readonly notebook: Notebook, stairs: Staircase }
+// It can't be copied, so no trial can be walked on a spare one or taken back.
+pub unique type Game {
+  pub readonly house: House,
+  pub readonly notebook: Notebook,
+  stairs: Staircase,
+}
   claim @notebook.frame == @house.frame and @notebook.treads == @house.treads
   claim @notebook.trials.size <= @house.trials
   // Each count in the notebook is exact for the real beams.

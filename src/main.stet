@@ -27,6 +27,22 @@ claim before Game.climb(_, _) { not Game.climb returned _ }
 claim before session.respond(_, _) { not Game.climb returned _ }
 
 fn play(house: House, seed: u64) {
+  // The game is the one that the title names, and that the rules describe.
+  claim before Game.new(built, built_from) { built == house and built_from == seed }
+  claim before story.opening(named, shown_seed) { named == house and shown_seed == seed }
+  claim before story.rules(described) { described == house }
+
+  // Each line that's read is answered once, as it was typed.
+  claim before io.Reader.read_line(_, _) {
+    io.Reader.read_line.calls.size == session.respond.calls.size
+  }
+
+  claim before session.respond(_, typed) {
+    last io.Reader.read_line(_, _) returned some(line)
+      and typed == line.utf8_lossy()
+      and io.Reader.read_line.calls.size == session.respond.calls.size + 1
+  }
+
   // The afternoon goes on until a reply ends it or the input runs out, and each reply is printed.
   claim if succeeds {
     (last session.respond(_, _) returned some(reply) and reply.ends_game)
@@ -53,6 +69,7 @@ fn play(house: House, seed: u64) {
   Console.print("{story.opening(house, seed)}\n\n{story.rules(house)}")
   loop {
     invariant not Game.climb returned _  // It's still the afternoon.
+    invariant io.Reader.read_line.calls.size == session.respond.calls.size
 
     Console.print("\n{story.prompt(game.trials_left())}")
     line = input.read_line() else {
