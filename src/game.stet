@@ -48,6 +48,8 @@ pub fn Game.trials_left(self) -> Int { @house.trials - @notebook.trials.size }
 // Lets other modules' claims speak of the beams, which their code can't read.
 pub spec fn Game.real_creaks(self, boards: [Board]) -> Int { creaks_along(@stairs.layout, boards) }
 
+pub spec fn Game.has_stairs_of(self, other: Game) -> Bool { @stairs == other.stairs }
+
 // Walks a short run by day, and returns the number of creaks.
 pub fn Game.try_run(edit self, run: [Board]) -> Size {
   claim @stairs == old @stairs and @house == old @house

@@ -6,6 +6,7 @@ import io
 import ./game { Game, House }
 import ./secrecy  // Nothing calls it, but this has it proved with the program.
 import ./session
+import ./staircase { Staircase }
 import ./story
 
 const program = "creaky-stairs"
@@ -22,6 +23,7 @@ data Options {
 Options is cli.Cli { house as "--house" }
 
 // There's one staircase and one climb. Once that has uncovered the beams, no line is answered.
+claim never uses Staircase.build except [Game.new]
 claim before Game.new(_, _) { not Game.new called }
 claim before Game.climb(_, _) { not Game.climb returned _ }
 claim before session.respond(_, _) { not Game.climb returned _ }
@@ -63,6 +65,7 @@ fn play(house: House, seed: u64) {
 
   claim before story.prompt(shown) { last Game.trials_left(_) returned left and shown == left }
   claim never uses Stdout except [Console.print]
+  claim never uses Stderr
   claim never uses Log
 
   var game = Game(house, seed), input = io.stdin()

@@ -18,6 +18,9 @@ pub fn respond(edit game: Game, line: Str) -> Reply? {
     == (makes_climb(old game, line) or command.parse(line) returns some(:quit))
   claim (Game.climb returned _) == makes_climb(old game, line)
 
+  // No line moves the beams, or changes the house.
+  claim game.has_stairs_of(old game) and game.house == old game.house
+
   // An accepted trial costs one trial, and any other line changes nothing.
   claim if makes_trial(old game, line) {
     game.trials_left() == (old game).trials_left() - 1
