@@ -27,6 +27,11 @@ pub type Frame = two_beams | three_beams
 
 // Each of the frame's beams passes under every tread.
 pub fn Frame.allows(self, row: Row) -> Bool {
+  // This goes by `under`, as every creak and mark does, so that it can't lose a board's beam.
+  claim result == every beam: Beam {
+    (any side: Side { row.under(side) == beam }) == (beam is not :cedar or self is :three_beams)
+  }
+
   row.has(:ash) and row.has(:beech) and row.has(:cedar) == (self is :three_beams)
 }
 

@@ -22,6 +22,32 @@ test "the end of the input is the same as quitting" with scenarios {
   })
 }
 
+test "each house tells its own rules, at the start and on asking for help" with scenarios {
+  two_beams = """
+    Each board rests on one of two hidden beams, ash and beech.
+    Both pass under every tread, so two of its boards share one, and one doesn't.
+    """
+  three_beams = """
+    Each board rests on one of three hidden beams: ash, beech and cedar.
+    All pass under every tread, so no two boards of a tread share one.
+    """
+  (house, treads, beams, trials) = each(
+    ("cottage", 11, three_beams, 5),
+    ("townhouse", 11, two_beams, 6),
+    ("manor", 15, two_beams, 8),
+  )
+  with_program(() => {
+    output = run_command("--house {house}", input: "help\n").stdout
+    expect output.contains("time for {trials} trials.")
+
+    (start, some(help)) = output.cut_text("[{trials} trials left]") else panic("no prompt")
+    for rules in [start, help] {
+      expect rules.contains("There are {treads} treads") and rules.contains(beams)
+      expect rules.contains("tread 1 or 2 to tread {treads - 1} or {treads},")
+    }
+  })
+}
+
 test "the seed that's shown replays the game" with scenarios {
   with_program(() => {
     input = "try 1L 2L 3L 4L 5L\ntry 2M 4M 6M 8M\ntry 9R 10M 11L\n"

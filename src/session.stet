@@ -56,6 +56,13 @@ pub fn respond(edit game: Game, line: Str) -> Reply? {
       and reply.text == drawing
   }
 
+  claim if command.parse(line) returns some(:help) {
+    last story.rules(described) returned rules
+      and described == game.house
+      and result is some(reply)
+      and reply.text == rules
+  }
+
   // A climb's reply ends with the verdict on that climb.
   claim if makes_climb(old game, line) and command.parse(line) returns some(:climb(climb)) {
     last Game.climb(played, climbed) returned night
