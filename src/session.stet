@@ -40,8 +40,11 @@ pub fn respond(edit game: Game, line: Str) -> Reply? {
       and reply.text == "{heard}\n{news}"
   }
 
+  // Only a whole climb is reviewed, so no part of one is called manageable or silent.
+  claim (story.plan called) == makes_plan(game, line)
+
   // A plan's reply is the review of all its steps, by the notebook as it stands.
-  claim if command.parse(line) returns some(:plan(climb)) and is_climb(climb, game.house.treads) {
+  claim if makes_plan(game, line) and command.parse(line) returns some(:plan(climb)) {
     last story.plan(notes, steps) returned review
       and identical(notes, game.notebook)
       and steps == stride.steps_along(climb)
@@ -120,6 +123,10 @@ spec fn makes_trial(game: Game, line: Str) -> Bool {
   command.parse(line) returns some(:run(boards))
     and is_run(boards, game.house.treads)
     and game.trials_left() > 0
+}
+
+spec fn makes_plan(game: Game, line: Str) -> Bool {
+  command.parse(line) returns some(:plan(boards)) and is_climb(boards, game.house.treads)
 }
 
 spec fn makes_climb(game: Game, line: Str) -> Bool {
