@@ -25,8 +25,12 @@ def in_stride(a, b):
     return rise > 0 and rise + abs("LMR".index(a[-1]) - "LMR".index(b[-1])) <= 2
 
 
+def all_boards(treads):
+    return [f"{number}{side}" for number in range(1, treads + 1) for side in "LMR"]
+
+
 def random_run(treads, rng):
-    boards = [f"{number}{side}" for number in range(1, treads + 1) for side in "LMR"]
+    boards = all_boards(treads)
     run = [rng.choice(boards)]
     for _ in range(rng.randint(1, 4)):
         run.append(rng.choice([board for board in boards if in_stride(run[-1], board)]))
@@ -66,16 +70,25 @@ def listed_steps(reply):
     ]
 
 
-def printed_marks(replies, notes):
+def printed_marks(replies, notes, treads):
     """Returns whether each marked pair is safe. The replies and the chart have to agree."""
-    announced, charted = {}, {}
+    announced = {}
     for reply in replies:
         for pair, heading in listed_steps(reply):
             assert pair not in announced
             announced[pair] = IS_SAFE[heading]
-    for low, cell in re.findall(rf"\[({BOARD})\]([^|\n]*)", notes):
-        for sign, high in re.findall(f"([+x])({BOARD})", cell):
-            charted[low, high] = sign == "+"
+
+    boards = all_boards(treads)
+    cells = re.findall(rf"\[({BOARD})\]([^|\n]*)", notes)
+    assert sorted(low for low, _ in cells) == sorted(boards)
+    charted = {}
+    for low, cell in cells:
+        above = [high for high in boards if tread(high) > tread(low) and in_stride(low, high)]
+        assert len(cell.split()) == len(above)
+        for high, slot in zip(above, cell.split()):
+            assert slot in (f"+{high}", f"x{high}", ".")
+            if slot != ".":
+                charted[low, high] = slot[0] == "+"
     assert announced == charted
     return charted
 
@@ -86,6 +99,19 @@ def check_plan(review, steps, marks):
     assert sorted(listed) == sorted(zip(steps, known))
     assert ("sure to be silent" in review) == all(known)
     assert ("would creak" in review) == (False in known)
+
+
+def check_story(night, climb, is_heard):
+    places = ["hall", *climb, "landing"]
+    assert re.findall(r"^  (\w+)-(\w+) ", night, re.M) == list(zip(places, places[1:]))
+    assert ("You slip into your room" in night) != is_heard
+    assert ("what time do you call this" in night) == is_heard
+
+    bracketed = [
+        number + "LMR"[row.index("[") // 3]
+        for number, row in re.findall(r"^ +(\d+)  (.*\[.*)$", night, re.M)
+    ]
+    assert bracketed == climb[::-1] and night.count("[") == len(climb)
 
 
 def play(house, seed, runs, climb):
@@ -109,13 +135,17 @@ def play(house, seed, runs, climb):
 
     for run, reply in zip(runs, replies):
         assert (f"You hear {creaks(run)} creak" if creaks(run) else "Not a sound") in reply
-    marks = printed_marks(replies, notes)
+    assert re.findall(r"^Trial (\d+: .*) creaks?$", notes, re.M) == [
+        f"{number}: {' '.join(run)}, {creaks(run)}" for number, run in enumerate(runs, 1)
+    ]
+    marks = printed_marks(replies, notes, treads)
     for pair, is_safe in marks.items():
         assert is_safe == (creaks(pair) == 0)
 
     steps = list(zip(climb, climb[1:]))
     check_plan(review, steps, marks)
 
+    check_story(night, climb, is_heard=creaks(climb) > 0)
     assert re.findall(f"({BOARD})-({BOARD}) +CREAK", night) == list(filter(creaks, steps))
     assert night.count("CREAK") == creaks(climb)
     assert ("GROUNDED" in night) == (creaks(climb) > 0)
