@@ -36,3 +36,5 @@
   command but `climb` can be cut to its first letter. A blank line repeats the prompt.
 - The end of the input is the same as `quit`. The exit code is 0 however a game ends, and 2 for a
   wrong option or input that can't be read.
+- If the output can't be written, the game still reads its lines, and at the end says so and exits
+  with 101. A closed pipe ends it at once and quietly, with 141.

@@ -20,3 +20,14 @@ status=0
 "$PROGRAM" < . > out 2> err || status=$?
 test "$status" = 2
 test "$(cat err)" = "creaky-stairs: standard input: it's a folder"
+
+# Output that's lost isn't passed off as a game that ended well.
+status=0
+echo quit | "$PROGRAM" > /dev/full 2> err || status=$?
+test "$status" = 101
+grep -q 'standard output' err
+
+# A closed pipe ends the game quietly, long before its input does.
+yes help | head -n 100000 | { "$PROGRAM" 2> err || echo $? > status; } | head -n 1 > out
+test "$(cat status)" = 141
+test ! -s err
