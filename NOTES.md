@@ -8,7 +8,10 @@
   the ones that were chosen.
 - **Does a single creak lose the night?** Here it does, since the climb is meant to be silent.
 - **Should the seed be shown before the climb?** Here it's in the title, so that a staircase can be
-  passed on. A player could use it to uncover the beams in a second run of the program.
+  passed on. A player could use it to uncover the beams in a second run of the program. It could
+  be shown only when the game ends, but then a game that's interrupted couldn't be played again.
+- **Should a line's length be limited?** Here it isn't. A line of boards takes about 12 times its
+  size in memory, and one that never ends runs the program out of it. A limit would refuse it.
 
 ## Rules that must always hold
 1. The count that I hear is exact: one creak for each step that puts both my feet on one beam.

@@ -37,13 +37,15 @@ counts twice, which lets one total answer two questions. With `--seed 7`:
 
 ## What's proved
 The proofs start from the command that your line is read as.
+- Each line that's read is played once, on the one game that the title names.
 - The total that you're told, after a trial or in the night's verdict, is exact for the beams, and
-  no trial moves them.
+  no line moves them.
 - A step is marked safe, or creaky, exactly when that's so for every way that the beams could lie
   and still fit your trials. So no mark is wrong and none is missed, on any number of treads.
 - A trial lists under "Proved safe" and "Proved creaky" just the steps that it newly proves. A plan
-  lists each of its steps under the right heading, and is "sure to be silent" exactly when all of
-  them are proved safe. These proofs stop at the heading and the steps that go on each line.
+  is reviewed exactly when it would be accepted as a climb. It lists each of its steps under the
+  right heading, and is "sure to be silent" exactly when all of them are proved safe. These proofs
+  stop at the heading and the steps that go on each line.
 - Every staircase has a silent climb within your stride, and the game accepts it and lets you win.
 - A climb is accepted exactly when it's whole, upward and within your stride, and you're heard
   exactly when it creaks. It's "FLAWLESS" exactly when all of its steps were proved safe. For any
@@ -59,8 +61,10 @@ The proofs start from the command that your line is read as.
 
 ## What's only tested
 - Reading the options and your lines, and the exit codes.
-- Spelling out boards and steps, and the wording of the rules, the prompts and the refusals.
+- Spelling out boards and steps, and the wording of the rules, the prompts and the refusals. It's
+  proved that you get your own house's rules, but not what they say about its beams.
 - Laying out the chart in `notes`. The sign for a step is proved, but not where it's put.
+- The list of your trials and their totals, below that chart.
 - The night's step-by-step story, and the drawing of the beams.
 
 A script plays whole games in each house, to all three endings. It checks the counts, marks, plans
