@@ -1,17 +1,7 @@
 # Notes
 
 ## Open questions about the spec
-- **What does the player know about the beams?** The spec says only that they're hidden, but a trial
-  can't prove much without some rule. Here each board rests on one beam, every beam passes under
-  every tread, and the player is told that, and how many beams there are.
-- **How long is a stride, a short run or an afternoon?** The spec gives no numbers. README.md has
-  the ones that were chosen.
-- **Does a single creak lose the night?** Here it does, since the climb is meant to be silent.
-- **Should the seed be shown before the climb?** Here it's in the title, so that a staircase can be
-  passed on. A player could use it to uncover the beams in a second run of the program. It could
-  be shown only when the game ends, but then a game that's interrupted couldn't be played again.
-- **Should a line's length be limited?** Here it isn't. A line of boards takes about 12 times its
-  size in memory, and one that never ends runs the program out of it. A limit would refuse it.
+None.
 
 ## Rules that must always hold
 1. The count that I hear is exact: one creak for each step that puts both my feet on one beam.
@@ -26,6 +16,9 @@
 9. The steps that the ending says I left to luck are just those that my trials hadn't proved safe.
 
 ## Other rules
+- The player is told how many beams there are, that each board rests on one of them, and that every
+  beam passes under every tread.
+- The title shows the seed, so that a staircase can be passed on or played again.
 - The hall and the landing are solid, so stepping off one or onto the other never creaks. Nor does
   getting to the first board of a trial.
 - Both feet are never on one tread, and either foot may use any side.
@@ -37,6 +30,8 @@
   the player was heard.
 - Commands and boards may be in either case, with spaces, commas or hyphens between them. Each
   command but `climb` can be cut to its first letter. A blank line repeats the prompt.
+- A line's length has no limit. A line of boards takes about 12 times its size in memory, and one
+  that never ends runs the program out of it.
 - The end of the input is the same as `quit`. The exit code is 0 however a game ends, and 2 for a
   wrong option or input that can't be read.
 - If the output can't be written, the game still reads its lines, and at the end says so and exits
