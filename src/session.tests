@@ -1,6 +1,8 @@
-// Plays these lines in one cottage, and returns the last reply.
-fn reply_to(lines: [Str]) -> Reply {
-  var game = Game(:cottage, 7), reply: Reply? = none
+import ./game { House }
+
+// Plays these lines in one game, and returns the last reply.
+fn reply_to(lines: [Str], house: House = :cottage, seed: u64 = 7) -> Reply {
+  var game = Game(house, seed), reply: Reply? = none
   for line in lines { reply = respond(edit game, line) }
   reply else panic("no reply")
 }
@@ -92,6 +94,85 @@ test "a plan is judged by the notebook alone" {
   creaky = "plan 1L 3L 5L 7L 9L 11L"
   expect reply_to([creaky]).text.contains("it's a gamble")
   expect reply_to(["try 5L 3L", creaky]).text.contains("it would creak.\n  Proved creaky:  3L-5L\n")
+}
+
+test "a plan that was heard to creak would creak, though no one step is to blame" {
+  heard = "try 2M 4M 6M 8M 10M"
+  expect reply_to([heard, "plan 2M 4M 6M 8M 10M"], seed: 2).text == """
+    Your legs can manage that, but it would creak.
+      Not proved:     2M-4M  4M-6M  6M-8M  8M-10M
+    At least one of the unproved steps must creak.
+    """
+
+  // This one leaves out a step that may have been the creak.
+  expect reply_to([heard, "plan 2M 4M 6M 8M 9L 11L"], seed: 2).text == """
+    Your legs can manage that, but it's a gamble.
+      Not proved:     2M-4M  4M-6M  6M-8M  8M-9L  9L-11L
+    """
+}
+
+test "silent trials can prove that a plan would creak on steps that were never walked" {
+  silent = "try 6R 7M 8R 6R"
+  expect reply_to([silent, "plan 2R 4R 6R 7R 8R 10R"], seed: 8).text == """
+    Your legs can manage that, but it would creak.
+      Not proved:     2R-4R  4R-6R  6R-7R  7R-8R  8R-10R
+    At least one of the unproved steps must creak.
+    """
+  expect reply_to([silent, "plan 2R 4R 6R 7M 8R 10R"], seed: 8).text == """
+    Your legs can manage that, but it's a gamble.
+      Proved safe:    6R-7M  7M-8R
+      Not proved:     2R-4R  4R-6R  8R-10R
+    """
+  expect reply_to(["try 2L 4L 3L", "plan 2L 3M 4L 5L 6L 7L 8L 9L 10L 11L"], :townhouse).text == """
+    Your legs can manage that, but it would creak.
+      Not proved:     2L-3M  3M-4L  4L-5L  5L-6L  6L-7L  7L-8L  8L-9L
+                      9L-10L  10L-11L
+    At least one of the unproved steps must creak.
+    """
+}
+
+test "two trials together can prove that a plan would creak, and the notes don't change" {
+  var game = Game(:cottage, 16)
+  plan = "plan 2L 4L 5L 6M 8M 10M"
+  _ = respond(edit game, "try 6R 5M 4M 5L")
+  expect respond(edit game, plan)?.text == """
+    Your legs can manage that, but it's a gamble.
+      Not proved:     2L-4L  4L-5L  5L-6M  6M-8M  8M-10M
+    """
+
+  _ = respond(edit game, "try 6L 4L 6L")
+  notes = respond(edit game, "notes")
+  expect respond(edit game, plan)?.text == """
+    Your legs can manage that, but it would creak.
+      Not proved:     2L-4L  4L-5L  5L-6M  6M-8M  8M-10M
+    At least one of the unproved steps must creak.
+    """
+  expect respond(edit game, "notes") == notes and game.trials_left() == 3
+}
+
+test "a plan with a step that's proved creaky doesn't blame the unproved ones" {
+  expect reply_to(["try 3L 5L 3L 1L", "plan 1L 3L 5L 7L 9L 11L"]).text == """
+    Your legs can manage that, but it would creak.
+      Proved safe:    1L-3L
+      Proved creaky:  3L-5L
+      Not proved:     5L-7L  7L-9L  9L-11L
+    """
+}
+
+test "a climb that must creak may still be made" {
+  trials: List<Str> = ["try 2M 4M 6M", "try 14M 12M 10M 8M"]
+  route = "2M 4M 6M 8M 10M 12M 14M"
+  expect reply_to(trials + ["plan {route}"], :manor, 1) == Reply {
+    text: """
+      Your legs can manage that, but it would creak.
+        Proved safe:    2M-4M  4M-6M
+        Not proved:     6M-8M  8M-10M  10M-12M  12M-14M
+      At least one of the unproved steps must creak.
+      """,
+  }
+
+  night = reply_to(trials + ["plan {route}", "climb {route}"], :manor, 1)
+  expect night.ends_game and night.text.contains("\nGROUNDED, by 1 creak.")
 }
 
 test "a plan is refused for the same reasons as a climb" {
