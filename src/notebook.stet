@@ -82,6 +82,20 @@ pub fn Notebook.steps_marked(self, mark: Mark) -> List<Step> {
   stride.all_steps_up(@treads).filter(step => @mark(step) == mark)
 }
 
+// For all that the trials show, one or more of these steps could creak.
+pub spec fn Notebook.could_creak(self, steps: [Step]) -> Bool {
+  any layout: List<Row> {
+    @admits(layout) and any step in steps { shares_beam(layout, step) }
+  }
+}
+
+// For all that the trials show, these steps could all be silent on one staircase.
+pub spec fn Notebook.could_be_silent(self, steps: [Step]) -> Bool {
+  any layout: List<Row> {
+    @admits(layout) and every step in steps { not shares_beam(layout, step) }
+  }
+}
+
 // The number of these boards' steps that could creak, for all that the trials show.
 pub spec fn Notebook.unproved_along(self, boards: [Board]) -> Int {
   range_list(1, boards.size)

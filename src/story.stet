@@ -123,8 +123,12 @@ fn outlook(notebook: Notebook, steps: [Step]) -> Str {
   proved require every step in steps { notebook.covers(step) }
   claim (result == "and it's sure to be silent")
     == every step in steps { notebook.proved_mark(step) is :safe }
+
+  // The plan is judged as a whole, by every layout that fits the trials.
+  claim (result == "but it's a gamble")
+    == (notebook.could_creak(steps) and notebook.could_be_silent(steps))
   claim (result == "but it would creak")
-    == any step in steps { notebook.proved_mark(step) is :creaky }
+    == (notebook.could_creak(steps) and not notebook.could_be_silent(steps))
 
   // Whoever is promised silence gets it, however the beams really lie.
   claim every layout: List<Row> {

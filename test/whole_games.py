@@ -1,6 +1,8 @@
 #!/usr/bin/env python3
 """Plays whole games with the built program through pipes, a line at a time. Everything that it
 printed is then checked against the beams that it uncovers at the end."""
+import functools
+import itertools
 import os
 import random
 import re
@@ -9,6 +11,7 @@ import subprocess
 HOUSES = {"cottage": (11, "ABC", 5), "townhouse": (11, "AB", 6), "manor": (15, "AB", 8)}
 BOARD = r"\d+[LMR]"
 IS_SAFE = {"Proved safe": True, "Proved creaky": False, "Not proved": None}
+HIDDEN_CREAK = "At least one of the unproved steps must creak."
 
 # Long runs over the same treads leave the notebook the most to keep track of.
 HARDEST_RUNS = [
@@ -93,12 +96,47 @@ def printed_marks(replies, notes, treads):
     return charted
 
 
-def check_plan(review, steps, marks):
+def could_happen(totals, treads, letters):
+    """Says whether some way of laying the beams gives each (boards, creaks) its total."""
+    rows = [row for row in itertools.product(letters, repeat=3) if set(row) == set(letters)]
+    ends = [max(map(tread, boards)) for boards, _ in totals]
+
+    @functools.cache
+    def can_finish(number, last_rows, owed):
+        if any(left < 0 or (left > 0 and end < number) for left, end in zip(owed, ends)):
+            return False
+        if number > treads:
+            return True
+        for row in rows:
+            laid = (*last_rows, row)
+
+            def beam(board):
+                return laid[tread(board) - number - 1]["LMR".index(board[-1])]
+
+            heard = [
+                sum(
+                    max(tread(a), tread(b)) == number and beam(a) == beam(b)
+                    for a, b in zip(boards, boards[1:])
+                )
+                for boards, _ in totals
+            ]
+            if can_finish(number + 1, laid[-2:], tuple(a - b for a, b in zip(owed, heard))):
+                return True
+        return False
+
+    return can_finish(1, (), tuple(creaks for _, creaks in totals))
+
+
+def check_plan(review, steps, marks, could_be_silent):
     listed = [(pair, IS_SAFE[heading]) for pair, heading in listed_steps(review)]
     known = [marks.get(step) for step in steps]
     assert sorted(listed) == sorted(zip(steps, known))
     assert ("sure to be silent" in review) == all(known)
-    assert ("would creak" in review) == (False in known)
+    assert ("would creak" in review) == (not could_be_silent)
+    assert ("a gamble" in review) == (could_be_silent and not all(known))
+    is_hidden = not could_be_silent and False not in known
+    assert review.rstrip().endswith("\n" + HIDDEN_CREAK) == is_hidden
+    assert review.count(HIDDEN_CREAK) == is_hidden
 
 
 def check_story(night, climb, is_heard):
@@ -143,7 +181,8 @@ def play(house, seed, runs, climb):
         assert is_safe == (creaks(pair) == 0)
 
     steps = list(zip(climb, climb[1:]))
-    check_plan(review, steps, marks)
+    totals = [(run, creaks(run)) for run in runs]
+    check_plan(review, steps, marks, could_happen(totals + [(climb, 0)], treads, letters))
 
     check_story(night, climb, is_heard=creaks(climb) > 0)
     assert re.findall(f"({BOARD})-({BOARD}) +CREAK", night) == list(filter(creaks, steps))
@@ -174,6 +213,11 @@ for house, (treads, _, trials) in HOUSES.items():
         runs = [random_run(treads, rng) for _ in range(trials)]
         verdict, way_up = play(house, seed, runs, up_the_middle(treads))
         verdicts.add(verdict)
+
+        # Walking some of a climb can rule it out, without showing which step creaks.
+        start = rng.randrange(2)
+        part = up_the_middle(treads)[start : start + rng.randint(3, 5)]
+        play(house, seed, [part] + runs[1:], up_the_middle(treads))
 
         # Play again with the silent climb, after walking none of it, some or all.
         rehearsal = [way_up[at : at + 5] for at in range(0, len(way_up) - 1, 4)][: seed % 4]
