@@ -14,6 +14,9 @@ None.
 7. By day, the replies tell me nothing about the beams but what follows from my trials' totals.
 8. I get one climb. It uncovers the beams, and ends the game.
 9. The steps that the ending says I left to luck are just those that my trials hadn't proved safe.
+10. A plan is judged as a whole, by every way that the beams could lie and still fit my trials. It's
+    a gamble exactly when it could be silent and it could creak. I'm told that it would creak
+    exactly when my trials prove that it would, and likewise that it's sure to be silent.
 
 ## Other rules
 - The player is told how many beams there are, that each board rests on one of them, and that every
@@ -24,6 +27,8 @@ None.
 - Both feet are never on one tread, and either foot may use any side.
 - The notebook marks only pairs that are within a stride. It reasons from the trials and the rule
   about beams, and not from the promise that a silent climb exists.
+- If a plan would creak though none of its steps is proved creaky, the reply ends with "At least one
+  of the unproved steps must creak." The player may still make that climb.
 - A silent climb always exists, but the trials may run out before one is proved. The player may
   climb at any time, on steps that are proved or not. The ending says how many were left to luck.
 - A climb is played to the top even after a creak. Then the beams are shown, with a silent climb if

@@ -58,6 +58,16 @@ pub fn possible_windows(frame: Frame, treads: Size, trials: [Trial]) -> List<Set
   layers.map(links => Set.of(links.map(link => link.from.window(link.to.top))))
 }
 
+// Says whether any layout fits the trials.
+pub fn can_explain(frame: Frame, treads: Size, trials: [Trial]) -> Bool {
+  proved require treads > 0 and stay_within(trials, treads)
+  claim result == any layout: List<Row> {
+    is_layout(layout, frame, treads) and explains(layout, trials)
+  }
+
+  not possible_windows(frame, treads, trials)[0].is_empty()
+}
+
 fn sweep_up(frame: Frame, treads: Size, trials: [Trial]) -> List<List<Link>> {
   claim result.size == treads
   claim every layout: List<Row> {

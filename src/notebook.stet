@@ -96,6 +96,19 @@ pub spec fn Notebook.could_be_silent(self, steps: [Step]) -> Bool {
   }
 }
 
+// Marks some steps as a whole. They can be sure to creak, though none of them is marked creaky.
+pub fn Notebook.mark_together(self, steps: [Step]) -> Mark {
+  proved require every step in steps { @covers(step) }
+  claim (result is :safe) == not @could_creak(steps)
+  claim (result is :creaky) == (@could_creak(steps) and not @could_be_silent(steps))
+
+  if steps.all(step => @mark(step) is :safe) { return :safe }
+
+  // They could be silent if the beams could also fit a trial in which they were.
+  silence = Trial { steps, creaks: 0 }
+  if deduction.can_explain(@frame, @treads, @trials + [silence]) { :unknown } else { :creaky }
+}
+
 // The number of these boards' steps that could creak, for all that the trials show.
 pub spec fn Notebook.unproved_along(self, boards: [Board]) -> Int {
   range_list(1, boards.size)

@@ -98,53 +98,62 @@ pub fn discoveries(before: Notebook, after: Notebook) -> Text {
   lines.join("\n")
 }
 
+const hidden_creak = "At least one of the unproved steps must creak."
+
 pub fn plan(notebook: Notebook, steps: [Step]) -> Text {
   proved require every step in steps { notebook.covers(step) }
+
+  // The plan is judged as a whole, by every layout that fits the trials.
+  spec can_creak = notebook.could_creak(steps)
+  spec must_creak = can_creak and not notebook.could_be_silent(steps)
+  claim last outlook(_) returned said
+    and (said == "and it's sure to be silent")
+      == (every step in steps { notebook.proved_mark(step) is :safe })
+    and (said == "but it's a gamble") == (can_creak and notebook.could_be_silent(steps))
+    and (said == "but it would creak") == must_creak
+
+  // Whoever is promised silence gets it, and no silent climb is ruled out, however the beams lie.
+  claim last outlook(_) returned said and every layout: List<Row> {
+    is_quiet = every step in steps { not shares_beam(layout, step) }
+    if notebook.admits(layout) {
+      not said.contains(if is_quiet { "creak" } else { "silent" })
+    }
+  }
 
   // Each list has just the plan's steps that have its mark.
   claim before step_lines(mark, listed) {
     listed == steps.filter(step => notebook.proved_mark(step) == mark)
   }
 
-  // The outlook and all three lists are shown, and nothing else.
-  claim last step_lines(mark: :safe) returned safe_lines
+  // The outlook and all three lists are shown, and then only a creak that they don't account for.
+  claim last outlook(_) returned said
+    and last step_lines(mark: :safe) returned safe_lines
     and last step_lines(mark: :creaky) returned creaky_lines
     and last step_lines(mark: :unknown) returned other_lines
     and result
-      == "Your legs can manage that, {outlook(notebook, steps)}.\n"
+      == "Your legs can manage that, {said}.\n"
         + (safe_lines + creaky_lines + other_lines).join("\n")
+        + if must_creak and every step in steps { notebook.proved_mark(step) is not :creaky } {
+          "\n{hidden_creak}"
+        } else {
+          ""
+        }
 
+  whole = notebook.mark_together(steps)
   lines =
     Mark.all.flat_map(mark => step_lines(mark, steps.filter(step => notebook.mark(step) == mark)))
-  "Your legs can manage that, {outlook(notebook, steps)}.\n{lines.join("\n")}"
+  review = "Your legs can manage that, {outlook(whole)}.\n{lines.join("\n")}"
+  if whole is :creaky and steps.all(step => notebook.mark(step) is not :creaky) {
+    return "{review}\n{hidden_creak}"
+  }
+
+  review
 }
 
-fn outlook(notebook: Notebook, steps: [Step]) -> Str {
-  proved require every step in steps { notebook.covers(step) }
-  claim (result == "and it's sure to be silent")
-    == every step in steps { notebook.proved_mark(step) is :safe }
-
-  // The plan is judged as a whole, by every layout that fits the trials.
-  claim (result == "but it's a gamble")
-    == (notebook.could_creak(steps) and notebook.could_be_silent(steps))
-  claim (result == "but it would creak")
-    == (notebook.could_creak(steps) and not notebook.could_be_silent(steps))
-
-  // Whoever is promised silence gets it, however the beams really lie.
-  claim every layout: List<Row> {
-    if notebook.admits(layout) and result.contains("silent") {
-      every step in steps { not shares_beam(layout, step) }
-    }
-  }
-
-  marks = steps.map(step => notebook.mark(step))
-  if marks.has(:creaky) {
-    "but it would creak"
-  } else if marks.has(:unknown) {
-    "but it's a gamble"
-  } else {
-    "and it's sure to be silent"
-  }
+table outlook(whole: Mark) -> Str {
+  :safe    => "and it's sure to be silent"
+  :creaky  => "but it would creak"
+  :unknown => "but it's a gamble"
 }
 
 table heading(mark: Mark) -> Str {
