@@ -35,6 +35,14 @@ counts twice, which lets one total answer two questions. With `--seed 7`:
       Proved safe:    1L-3L
       Proved creaky:  3L-5L
 
+A plan is judged as a whole, so your trials can rule it out without showing which step creaks. With
+`--seed 2`, after `try 2M 4M 6M 8M 10M` has creaked once:
+
+    plan 2M 4M 6M 8M 10M
+    Your legs can manage that, but it would creak.
+      Not proved:     2M-4M  4M-6M  6M-8M  8M-10M
+    At least one of the unproved steps must creak.
+
 ## What's proved
 The proofs start from the command that your line is read as.
 - Each line that's read is played once, on the one game that the title names.
@@ -44,8 +52,11 @@ The proofs start from the command that your line is read as.
   and still fit your trials. So no mark is wrong and none is missed, on any number of treads.
 - A trial lists under "Proved safe" and "Proved creaky" just the steps that it newly proves. A plan
   is reviewed exactly when it would be accepted as a climb. It lists each of its steps under the
-  right heading, and is "sure to be silent" exactly when all of them are proved safe. These proofs
-  stop at the heading and the steps that go on each line.
+  right heading. These proofs stop at the heading and the steps that go on each line.
+- Going by every way that the beams could lie and still fit your trials, a plan is "sure to be
+  silent" exactly when it's silent in all of them, "would creak" exactly when it creaks in all of
+  them, and is "a gamble" otherwise. The line about its unproved steps is added exactly when it
+  would creak and none of its steps is proved creaky.
 - Every staircase has a silent climb within your stride, and the game accepts it and lets you win.
 - A climb is accepted exactly when it's whole, upward and within your stride, and you're heard
   exactly when it creaks. It's "FLAWLESS" exactly when all of its steps were proved safe. For any
