@@ -17,6 +17,11 @@ None.
 10. A plan is judged as a whole, by every way that the beams could lie and still fit my trials. It's
     a gamble exactly when it could be silent and it could creak. I'm told that it would creak
     exactly when my trials prove that it would, and likewise that it's sure to be silent.
+11. Every share comes from an exact count of the ways. I read 100% or 0% only when my trials prove
+    it.
+12. My legs can manage the best route, and no climb has better odds. So if my trials prove any climb
+    silent, `route` gives me one.
+13. A suggested trial is one that I may walk now, and whose total I can't already tell.
 
 ## Other rules
 - The player is told how many beams there are, that each board rests on one of them, and that every
@@ -29,12 +34,26 @@ None.
   about beams, and not from the promise that a silent climb exists.
 - If a plan would creak though none of its steps is proved creaky, the reply ends with "At least one
   of the unproved steps must creak." The player may still make that climb.
+- The ways are all the layouts that fit the trials, each counted once, even those with no silent
+  climb. Shares are compared exactly. They're printed to the nearest percent, with halves going up,
+  but as "under 1%" or "over 99%" if they only round to 0% or 100%. A hint's needn't add up to 100%.
+- Only a plan that's a gamble ends with its odds.
+- A tie between routes, or between trials for a hint, goes to fewer boards, and then, at the first
+  board that differs, to the lower tread, and then to L before M before R.
+- A hint is the trial whose commonest total occurs in the fewest ways, of all that take only steps
+  of the best route, up or down, with repeats. None is given if that route is sure to be silent, or
+  else if no trials are left, and the reply says which.
+- `route` and `hint` go on a line by themselves, cost no trial, and answer within two seconds.
+- The lesson names the best route only if its odds are better than the climb's, even if the two
+  print alike.
+- A hint counts if it suggests a trial, walked or not, and only once between accepted trials. Hints
+  don't change the verdict.
 - A silent climb always exists, but the trials may run out before one is proved. The player may
   climb at any time, on steps that are proved or not. The ending says how many were left to luck.
 - A climb is played to the top even after a creak. Then the beams are shown, with a silent climb if
   the player was heard.
 - Commands and boards may be in either case, with spaces, commas or hyphens between them. Each
-  command but `climb` can be cut to its first letter. A blank line repeats the prompt.
+  command but `climb` and `hint` can be cut to its first letter. A blank line repeats the prompt.
 - A line's length has no limit. A line of boards takes about 12 times its size in memory, and one
   that never ends runs the program out of it.
 - The end of the input is the same as `quit`. The exit code is 0 however a game ends, and 2 for a
