@@ -7,6 +7,7 @@
 // nowhere.
 import ./beams { Frame, Row, is_layout, no_row, row_at, shares_beam }
 import ./stride { Step, Tread, can_reach }
+import ./trellis { Branch, Fork, Trellis }
 
 part proofs/deduction, proofs/completeness
 
@@ -68,6 +69,34 @@ pub fn can_explain(frame: Frame, treads: Size, trials: [Trial]) -> Bool {
   not possible_windows(frame, treads, trials)[0].is_empty()
 }
 
+// Returns a trellis with one path for each layout that fits the trials. Each fork is a guess.
+pub fn build_trellis(frame: Frame, treads: Size, trials: [Trial]) -> Trellis {
+  layers = sweep_down(sweep_up(frame, treads, trials))
+  var guesses: List<Guess> = [Guess.hall(trials)], levels = List<List<Fork>>()
+  for i, links in layers {
+    above = Set.of(links.map(link => link.to))
+    levels.push(guesses.map(guess => guess.fork(frame, i + 1, trials, above)))
+    guesses = above.into_list()
+  }
+
+  levels.push(guesses.map(_ => Fork { branches: [] }))
+  Trellis(levels)
+}
+
+fn Guess.fork(self, frame: Frame, tread: Tread, trials: [Trial], above: Set<Guess>) -> Fork {
+  var branches = List<Branch>()
+  for row in frame.rows() {
+    to = above.position(@extend(row, tread, trials)) else continue
+    branches.push(Branch { window: @window(row), to })
+  }
+
+  Fork { branches }
+}
+
+fn Guess.hall(trials: [Trial]) -> Guess {
+  Guess { one_below: no_row, top: no_row, unexplained: trials.map(trial => trial.creaks) }
+}
+
 fn sweep_up(frame: Frame, treads: Size, trials: [Trial]) -> List<List<Link>> {
   claim result.size == treads
   claim every layout: List<Row> {
@@ -78,8 +107,7 @@ fn sweep_up(frame: Frame, treads: Size, trials: [Trial]) -> List<List<Link>> {
 
   claim are_laid_right(result, frame, trials) and lead_down(result, trials)
 
-  hall = Guess { one_below: no_row, top: no_row, unexplained: trials.map(trial => trial.creaks) }
-  var guesses: List<Guess> = [hall], layers = List<List<Link>>()
+  var guesses: List<Guess> = [Guess.hall(trials)], layers = List<List<Link>>()
   for i in 0..treads {
     invariant layers.size == i
     invariant every layout: List<Row> {

@@ -3,6 +3,7 @@
 import ./beams { Frame, Row, is_layout, is_silent, shares_beam }
 import ./deduction { Trial, Window, explains, stay_within, window_at }
 import ./stride { Board, Step, can_reach, is_step_up, is_walk }
+import ./trellis { Trellis }
 
 pub type Mark = safe | creaky | unknown
 
@@ -126,3 +127,6 @@ pub fn Notebook.count_risks(self, boards: [Board]) -> Size {
 
   stride.steps_along(boards).count(step => @mark(step) is not :safe)
 }
+
+// This is built on demand, so that a trial's reply doesn't wait for it.
+pub fn Notebook.trellis(self) -> Trellis { deduction.build_trellis(@frame, @treads, @trials) }

@@ -138,3 +138,26 @@ test "every climb is marked as a whole by every layout that fits" {
   // Some of the climbs were ruled out with no one step to blame.
   expect hidden_creaks > 0
 }
+
+test "each total is counted once for each layout that fits and gives it" {
+  (frame, beam_count) = each((Frame.two_beams, 2), (Frame.three_beams, 3))
+  var rng = random.new(each(0..10))
+  var layouts = all_layouts(beam_count), trials = List<Trial>()
+  real = copy layouts[rng.below(layouts.size)]
+  for _ in 0..8 {
+    steps = stride.steps_along(helpers.random_run(model_treads, edit rng))
+    totals = layouts.map(layout => steps.count(step => model_creaks(layout, step)))
+    for total, ways in Notebook(frame, model_treads, trials).trellis().tally(steps) {
+      expect ways == totals.count(heard => heard == total)
+    }
+
+    creaks = steps.count(step => model_creaks(real, step))
+    layouts.retain(layout => steps.count(step => model_creaks(layout, step)) == creaks)
+    trials.push(Trial { steps, creaks })
+  }
+}
+
+test "every layout is counted before the first trial, and none if the trials disagree" {
+  expect Notebook(each(Frame.all), 15).trellis().tally([]) == [470_184_984_576, 0, 0, 0, 0]
+  expect notebook(:two_beams, [("1L 2L", 0), ("2L 1L", 1)]).trellis().tally([]) == [0; 5]
+}
