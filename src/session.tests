@@ -86,6 +86,7 @@ test "a plan is judged by the notebook alone" {
       Your legs can manage that, but it's a gamble.
         Proved safe:    4M-6M
         Not proved:     2M-4M  6M-8M  8M-10M
+      It's silent in 30% of the ways that the beams could lie.
       """,
   }
 
@@ -108,6 +109,7 @@ test "a plan that was heard to creak would creak, though no one step is to blame
   expect reply_to([heard, "plan 2M 4M 6M 8M 9L 11L"], seed: 2).text == """
     Your legs can manage that, but it's a gamble.
       Not proved:     2M-4M  4M-6M  6M-8M  8M-9L  9L-11L
+    It's silent in 11% of the ways that the beams could lie.
     """
 }
 
@@ -122,6 +124,7 @@ test "silent trials can prove that a plan would creak on steps that were never w
     Your legs can manage that, but it's a gamble.
       Proved safe:    6R-7M  7M-8R
       Not proved:     2R-4R  4R-6R  8R-10R
+    It's silent in 30% of the ways that the beams could lie.
     """
   expect reply_to(["try 2L 4L 3L", "plan 2L 3M 4L 5L 6L 7L 8L 9L 10L 11L"], :townhouse).text == """
     Your legs can manage that, but it would creak.
@@ -138,6 +141,7 @@ test "two trials together can prove that a plan would creak, and the notes don't
   expect respond(edit game, plan)?.text == """
     Your legs can manage that, but it's a gamble.
       Not proved:     2L-4L  4L-5L  5L-6M  6M-8M  8M-10M
+    It's silent in 11% of the ways that the beams could lie.
     """
 
   _ = respond(edit game, "try 6L 4L 6L")
@@ -178,4 +182,13 @@ test "a climb that must creak may still be made" {
 test "a plan is refused for the same reasons as a climb" {
   route = each("", "3L", "1L 3L", "2L 1L", "2L 12L", "2L 10L")
   expect reply_to(["plan {route}"]) == reply_to(["climb {route}"])
+}
+
+test "a gamble's odds go by the trials' totals, and are never rounded to nothing" {
+  plan = "plan 2L 4L 6L 8L 10L"
+  expect reply_to(["try 2L 4L", plan], :townhouse).text.contains("silent in 13% of")
+  vague = reply_to(["try 4M 5M 4L 6L 8L", "try 5M 6L 5M 4L 2L", plan], :townhouse, 26)
+  expect vague.text.contains("silent in 8% of")
+  long = reply_to(["plan 1M 2M 3M 4M 5M 6M 7M 8M 9M 10M 11M 12M 13M 14M 15M"], :manor)
+  expect long.text.ends_with("\nIt's silent in under 1% of the ways that the beams could lie.")
 }

@@ -4,6 +4,7 @@ import ./beams { Frame, Row, shares_beam }
 import ./command { Unreadable }
 import ./game { House, Night }
 import ./notebook { Mark, Notebook }
+import ./share { Share }
 import ./stride { Board, Misstep, Step, is_climb, is_step_up, max_run_boards }
 
 table beam_names(frame: Frame) -> Str {
@@ -125,7 +126,10 @@ pub fn plan(notebook: Notebook, steps: [Step]) -> Text {
     listed == steps.filter(step => notebook.proved_mark(step) == mark)
   }
 
-  // The outlook and all three lists are shown, and then only a creak that they don't account for.
+  claim (chance called) == (can_creak and not must_creak)
+
+  // The outlook and all three lists are shown, and then only a gamble's odds, or a creak that the
+  // lists don't account for.
   claim last outlook(_) returned said
     and last step_lines(mark: :safe) returned safe_lines
     and last step_lines(mark: :creaky) returned creaky_lines
@@ -135,6 +139,8 @@ pub fn plan(notebook: Notebook, steps: [Step]) -> Text {
         + (safe_lines + creaky_lines + other_lines).join("\n")
         + if must_creak and every step in steps { notebook.proved_mark(step) is not :creaky } {
           "\n{hidden_creak}"
+        } else if last chance(_) returned odds_line {
+          "\n{odds_line}"
         } else {
           ""
         }
@@ -143,11 +149,16 @@ pub fn plan(notebook: Notebook, steps: [Step]) -> Text {
   lines =
     Mark.all.flat_map(mark => step_lines(mark, steps.filter(step => notebook.mark(step) == mark)))
   review = "Your legs can manage that, {outlook(whole)}.\n{lines.join("\n")}"
+  if whole is :unknown { return "{review}\n{chance(notebook.trellis().odds(steps))}" }
   if whole is :creaky and steps.all(step => notebook.mark(step) is not :creaky) {
     return "{review}\n{hidden_creak}"
   }
 
   review
+}
+
+fn chance(odds: Share) -> Text {
+  "It's silent in {odds.percent()} of the ways that the beams could lie."
 }
 
 table outlook(whole: Mark) -> Str {

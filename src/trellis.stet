@@ -4,6 +4,7 @@
 // next tread's row, and leads to a fork on the next level. So a path from the hall to the top level
 // is a layout, and layouts that can go on in the same ways share a fork.
 import ./deduction { Window }
+import ./share { Share }
 import ./stride { Step, max_run_boards }
 
 // `to` is a position in the next level.
@@ -39,4 +40,9 @@ fn Fork.tally(self, arriving: [Step], above: [Tally]) -> Tally {
   }
 
   tally
+}
+
+// Returns the share of the paths in which all of these steps are silent.
+pub fn Trellis.odds(self, steps: [Step]) -> Share {
+  Share { part: @tally(steps)[0], whole: @tally([])[0] }
 }

@@ -1,0 +1,16 @@
+// Some of the ways that the beams could lie, out of all of them.
+pub data Share { part: Size, whole: Size } where part <= whole
+
+// Rounding never passes a near thing off as a sure one.
+pub fn Share.percent(self) -> Text {
+  if @part == 0 { return "0%" }
+  if @part == @whole { return "100%" }
+
+  // Halves go up.
+  nearest = (i128(@part) * 200 + @whole) / (2 * @whole)
+  match nearest {
+    0 => "under 1%"
+    100 => "over 99%"
+    else => "{nearest}%"
+  }
+}
