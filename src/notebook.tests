@@ -1,5 +1,6 @@
 import random
 import ./helpers
+import ./model { all_layouts, climbs_from, model_creaks, model_treads }
 import ./stride { Board, Side }
 
 fn notebook(frame: Frame, heard: [(Str, Size)]) -> Notebook {
@@ -54,27 +55,6 @@ test "a trial at one end of a house's stairs can settle every step to the other 
   }
 }
 
-// The slow model lists every layout of a short staircase, as a beam's number for each board.
-const model_treads = 5
-
-fn all_layouts(beam_count: Int) -> List<List<Int>> {
-  var layouts: List<List<Int>> = [[]]
-  for _ in 0..model_treads {
-    for _ in 0..3 {
-      layouts = layouts.flat_map(layout => List.filled_by(beam_count, beam => layout + [beam]))
-    }
-
-    layouts.retain(layout => Set.of(layout.last_items(3)).size == beam_count)
-  }
-
-  layouts
-}
-
-fn model_creaks(layout: [Int], step: Step) -> Bool {
-  layout[3 * (step.from.tread - 1) + Int(step.from.side)]
-    == layout[3 * (step.to.tread - 1) + Int(step.to.side)]
-}
-
 fn model_mark(layouts: [List<Int>], step: Step) -> Mark {
   creaking = layouts.count(layout => model_creaks(layout, step))
   if creaking == 0 { :safe } else if creaking == layouts.size { :creaky } else { :unknown }
@@ -83,13 +63,6 @@ fn model_mark(layouts: [List<Int>], step: Step) -> Mark {
 fn model_mark_together(layouts: [List<Int>], steps: [Step]) -> Mark {
   creaking = layouts.count(layout => steps.any(step => model_creaks(layout, step)))
   if creaking == 0 { :safe } else if creaking == layouts.size { :creaky } else { :unknown }
-}
-
-// Every way to go on from these boards to the landing.
-fn climbs_from(boards: List<Board>) -> List<List<Board>> {
-  foot = boards[boards.size - 1]
-  onward = foot.steps_up(model_treads).flat_map(step => climbs_from(boards + [step.to]))
-  if foot.is_near_landing(model_treads) { onward + [boards] } else { onward }
 }
 
 test "the marks are just those that hold in every layout that fits" {

@@ -95,6 +95,18 @@ pub fn steps_along(boards: [Board]) -> List<Step> {
   List.filled_by(max(boards.size - 1, 0), i => Step { from: boards[i], to: boards[i + 1] })
 }
 
+// A tie goes to fewer boards, and then to the lower or else more leftward of the first that differ.
+pub fn wins_tie(boards: [Board], other: [Board]) -> Bool {
+  if boards.size != other.size { return boards.size < other.size }
+  for i, board in boards {
+    rival = other[i]
+    if board.tread != rival.tread { return board.tread < rival.tread }
+    if board.side != rival.side { return Int(board.side) < Int(rival.side) }
+  }
+
+  false
+}
+
 // Why some boards don't make a run or a climb.
 pub type Misstep =
   | no_such_board(Board)

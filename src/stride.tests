@@ -38,3 +38,10 @@ test "the steps up from a board stop at the top tread" {
   expect helpers.board("6M").steps_up(7).map(step => step.to) == helpers.boards("7L 7M 7R")
   expect helpers.board("7R").steps_up(7).is_empty()
 }
+
+test "a tie goes to fewer boards, then to the lower tread, then to the left" {
+  (winner, loser) =
+    each(("9R 8R", "1L 2L 3L"), ("2M 3R", "2M 4M"), ("2M 3L 5L", "2M 3M 4L"), ("2M 4M", "2R 1M"))
+  expect wins_tie(helpers.boards(winner), helpers.boards(loser))
+  expect not wins_tie(helpers.boards(each(loser, winner)), helpers.boards(winner))
+}

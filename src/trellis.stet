@@ -35,14 +35,70 @@ pub fn Trellis.tally(self, steps: [Step]) -> Tally {
 fn Fork.tally(self, arriving: [Step], above: [Tally]) -> Tally {
   var tally: Tally = [0; max_run_boards]
   for branch in @branches {
-    creaks = arriving.count(step => branch.window.creaks(step))
-    for total in creaks..max_run_boards { tally[total] += above[branch.to][total - creaks] }
+    creaks = branch.creaks(arriving)
+    onward = above[branch.to]
+    for total in 0..max_run_boards {
+      if total >= creaks { tally[total] += onward[total - creaks] }
+    }
   }
 
   tally
 }
 
+pub fn Trellis.count_silent(self, steps: [Step]) -> Int { @tally(steps)[0] }
+
 // Returns the share of the paths in which all of these steps are silent.
 pub fn Trellis.odds(self, steps: [Step]) -> Share {
-  Share { part: @tally(steps)[0], whole: @tally([])[0] }
+  Share { part: @count_silent(steps), whole: @count_silent([]) }
 }
+
+// Given a number of paths to each fork on a low level, returns how many go on to each fork on a
+// high one, with no creak from these steps.
+pub fn Trellis.carry_up(
+  self,
+  take paths: List<Int>,
+  low: Size,
+  high: Size,
+  steps: [Step],
+) -> List<Int> {
+  for level in low..high {
+    arriving = steps.filter(step => step.upper_tread() == level + 1)
+    var above = List.filled(@levels[level + 1].size, 0)
+    for at, fork in @levels[level] {
+      if paths[at] > 0 { fork.spread(paths[at], arriving, edit above) }
+    }
+
+    paths = above
+  }
+
+  paths
+}
+
+fn Fork.spread(self, paths: Int, arriving: [Step], edit above: [Int]) {
+  for branch in @branches {
+    if branch.creaks(arriving) == 0 { above[branch.to] += paths }
+  }
+}
+
+// Given a number of paths on from each fork on a high level, returns how many there are from each
+// fork on a low one, with no creak from these steps.
+pub fn Trellis.carry_down(
+  self,
+  take paths: List<Int>,
+  high: Size,
+  low: Size,
+  steps: [Step],
+) -> List<Int> {
+  for level in reverse low..high {
+    arriving = steps.filter(step => step.upper_tread() == level + 1)
+    paths = @levels[level].map(fork => fork.gather(arriving, paths))
+  }
+
+  paths
+}
+
+fn Fork.gather(self, arriving: [Step], above: [Int]) -> Int {
+  @branches.sum(branch => if branch.creaks(arriving) == 0 { above[branch.to] } else { 0 })
+}
+
+fn Branch.creaks(self, arriving: [Step]) -> Size { arriving.count(step => @window.creaks(step)) }
