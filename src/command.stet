@@ -1,7 +1,14 @@
 // Reads a line that the player has typed.
 import ./stride { Board }
 
-pub type Command = run(List<Board>) | plan(List<Board>) | climb(List<Board>) | notes | help | quit
+pub type Command =
+  | run(List<Board>)
+  | plan(List<Board>)
+  | climb(List<Board>)
+  | notes
+  | route
+  | help
+  | quit
 
 pub type Unreadable = unknown_command(Text) | not_a_board(Text) | extra_words(Text)
 
@@ -17,6 +24,7 @@ pub fn parse(line: Str) -> Command? {
     "plan" | "p" => :plan(parse_boards(rest))
     "climb" => :climb(parse_boards(rest))  // It can't be undone, so it has no short form.
     "notes" | "n" => alone(:notes, words)
+    "route" | "r" => alone(:route, words)
     "help" | "h" | "?" => alone(:help, words)
     "quit" | "q" => alone(:quit, words)
     else => fail Unreadable.unknown_command(verb)

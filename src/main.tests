@@ -31,6 +31,11 @@ test "each house tells its own rules, at the start and on asking for help" with 
     Each board rests on one of three hidden beams: ash, beech and cedar.
     All pass under every tread, so no two boards of a tread share one.
     """
+  commands = """
+    for free
+      route              find the climb with the best odds, by your notes
+      climb
+    """
   (house, treads, beams, trials) = each(
     ("cottage", 11, three_beams, 5),
     ("townhouse", 11, two_beams, 6),
@@ -44,6 +49,7 @@ test "each house tells its own rules, at the start and on asking for help" with 
     for rules in [start, help] {
       expect rules.contains("There are {treads} treads") and rules.contains(beams)
       expect rules.contains("tread 1 or 2 to tread {treads - 1} or {treads},")
+      expect rules.contains(commands)
     }
   })
 }

@@ -3,6 +3,7 @@ import ./chart
 import ./command { Command, Unreadable }
 import ./game { Game, OutOfTrials }
 import ./notebook { Notebook }
+import ./route
 import ./story
 import ./stride { Board, Misstep, is_climb, is_run }
 
@@ -97,6 +98,7 @@ fn obey(edit game: Game, order: Command) -> Reply {
     :plan(boards) => Reply { text: review_plan(game.notebook, boards) }
     :climb(boards) => Reply { text: play_night(game, boards), ends_game: true }
     :notes => Reply { text: chart.notes(game.notebook) }
+    :route => Reply { text: show_route(game.notebook) }
     :help => Reply { text: story.rules(game.house) }
     :quit => Reply { text: story.farewell, ends_game: true }
   }
@@ -112,6 +114,11 @@ fn walk_trial(edit game: Game, run: [Board]) -> Text {
 fn review_plan(notebook: Notebook, climb: [Board]) -> Text {
   stride.check_climb(climb, notebook.treads)
   story.plan(notebook, stride.steps_along(climb))
+}
+
+fn show_route(notebook: Notebook) -> Text {
+  climb = route.best(notebook.trellis()).climb
+  "{story.best_route(climb)}\n{story.plan(notebook, stride.steps_along(climb))}"
 }
 
 fn play_night(game: Game, climb: [Board]) -> Text {

@@ -17,6 +17,7 @@ test "a line that's refused says why, and costs nothing" {
     ),
     ("try 0L 1L", "\"0L\" isn't a board. Write its tread and L, M or R, as in 3L."),
     ("help me", "\"help\" goes on a line by itself."),
+    ("route 2L", "\"route\" goes on a line by itself."),
     ("fly", "\"fly\" isn't a command. Type help to see them."),
   )
   var game = Game(:cottage, 7)
@@ -191,4 +192,22 @@ test "a gamble's odds go by the trials' totals, and are never rounded to nothing
   expect vague.text.contains("silent in 8% of")
   long = reply_to(["plan 1M 2M 3M 4M 5M 6M 7M 8M 9M 10M 11M 12M 13M 14M 15M"], :manor)
   expect long.text.ends_with("\nIt's silent in under 1% of the ways that the beams could lie.")
+}
+
+test "the best route is named, and then reviewed as a plan" {
+  (house, seed, runs, climb, outlook) = each(
+    (House.cottage, 7, "", "2L 4L 6L 8L 10L", "in 20%"),
+    (House.manor, 7, "", "2L 4L 6L 8L 10L 12L 14L", "in 2%"),
+    (House.cottage, 2, "2M 4M 6M 8M 10M", "2L 4L 6L 8L 10L", "in 21%"),
+    (House.townhouse, 7, "2L 4L", "2L 4L 6L 8L 10L", "in 13%"),
+    (House.townhouse, 26, "4M 5M 4L 6L 8L\n5M 6L 5M 4L 2L", "2R 4R 5M 6L 8L 10L", "in 11%"),
+    (House.cottage, 7, "2L 4L 6L 8L 6L\n8L 10L", "2L 4L 6L 8L 10L", "sure to be silent"),
+  )
+  var game = Game(house, u64(seed))
+  for run in runs.lines() { _ = respond(edit game, "try {run}") }
+
+  review = respond(edit game, "plan {climb}") else panic("no reply")
+  expect review.text.contains(outlook)
+  expect respond(edit game, "route") == Reply { text: "Your best route is {climb}.\n{review.text}" }
+  expect game.trials_left() == house.trials - runs.lines().size
 }

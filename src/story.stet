@@ -43,6 +43,7 @@ pub fn rules(house: House) -> Text {
       try 2M 4M 5L       walk a trial, and count its creaks
       notes              see every step that your trials prove safe or creaky
       plan 2M 4M ...     check a whole climb against your notes, for free
+      route              find the climb with the best odds, by your notes
       climb 2M 4M ...    wait for night, and make your one climb
       help, quit
     """
@@ -203,6 +204,8 @@ fn step_lines(mark: Mark, steps: [Step]) -> List<Text> {
 fn step_line(label: Str, steps: [Step]) -> Text {
   "  {label.pad_end(16)}{steps.map(step => "{step}").join("  ")}"
 }
+
+pub fn best_route(boards: [Board]) -> Text { "Your best route is {route(boards)}." }
 
 pub fn prompt(trials_left: Int) -> Text {
   if trials_left == 0 {
