@@ -36,6 +36,12 @@ pub Step is Shown {
 
 pub fn Step.upper_tread(self) -> Tread { max(@from.tread, @to.tread) }
 
+pub fn Step.reversed(self) -> Step { Step { from: @to, to: @from } }
+
+pub fn Step.upward(self) -> Step {
+  if @from.tread < @to.tread { self } else { @reversed() }
+}
+
 pub fn Step.is_within_stride(self) -> Bool {
   claim result == can_reach(@from, @to)
 
