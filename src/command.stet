@@ -7,6 +7,7 @@ pub type Command =
   | climb(List<Board>)
   | notes
   | route
+  | hint
   | help
   | quit
 
@@ -25,6 +26,7 @@ pub fn parse(line: Str) -> Command? {
     "climb" => :climb(parse_boards(rest))  // It can't be undone, so it has no short form.
     "notes" | "n" => alone(:notes, words)
     "route" | "r" => alone(:route, words)
+    "hint" => alone(:hint, words)
     "help" | "h" | "?" => alone(:help, words)
     "quit" | "q" => alone(:quit, words)
     else => fail Unreadable.unknown_command(verb)

@@ -5,10 +5,11 @@ test "boards may be in either case, with spaces, commas or hyphens between them"
   expect parse(line) == :run(helpers.boards("1L 2M 4M"))
 }
 
-test "each command but climb can be cut to its first letter" {
+test "each command but climb and hint can be cut to its first letter" {
   expect parse(each("plan 1L", "P 1L")) == :plan(helpers.boards("1L"))
   expect parse(each("notes", "n")) == :notes
   expect parse(each("route", "r", "R")) == :route
+  expect parse(each("hint", "HINT")) == :hint
   expect parse(each("help", "h", "?")) == :help
   expect parse(each("quit", "q")) == :quit
   expect parse("CLIMB 1L") == :climb(helpers.boards("1L"))

@@ -34,6 +34,7 @@ test "each house tells its own rules, at the start and on asking for help" with 
   commands = """
     for free
       route              find the climb with the best odds, by your notes
+      hint               be told a good trial to walk next
       climb
     """
   (house, treads, beams, trials) = each(

@@ -18,7 +18,16 @@ test "two staircases that give the same totals get the same replies until the cl
     }
 
     names = run.map(board => "{board}").join(" ")
-    accepted: List<Text> = ["try {names}", "notes", "plan {way_up}", "route", "help", "", "quit"]
+    accepted: List<Text> = [
+      "try {names}",
+      "notes",
+      "plan {way_up}",
+      "route",
+      "hint",
+      "help",
+      "",
+      "quit",
+    ]
     refused: List<Text> = ["try {names} 99L", "plan {names} 1L", "climb {way_up} 1L", "peek"]
     for line in accepted + refused {
       expect session.respond(edit one, line) == session.respond(edit other, line)

@@ -2,6 +2,7 @@
 import ./chart
 import ./command { Command, Unreadable }
 import ./game { Game, OutOfTrials }
+import ./hint
 import ./notebook { Notebook }
 import ./route
 import ./story
@@ -99,6 +100,7 @@ fn obey(edit game: Game, order: Command) -> Reply {
     :climb(boards) => Reply { text: play_night(game, boards), ends_game: true }
     :notes => Reply { text: chart.notes(game.notebook) }
     :route => Reply { text: show_route(game.notebook) }
+    :hint => Reply { text: story.advice(hint.advise(game.notebook.trellis(), game.trials_left())) }
     :help => Reply { text: story.rules(game.house) }
     :quit => Reply { text: story.farewell, ends_game: true }
   }

@@ -18,6 +18,7 @@ test "a line that's refused says why, and costs nothing" {
     ("try 0L 1L", "\"0L\" isn't a board. Write its tread and L, M or R, as in 3L."),
     ("help me", "\"help\" goes on a line by itself."),
     ("route 2L", "\"route\" goes on a line by itself."),
+    ("hint 2L", "\"hint\" goes on a line by itself."),
     ("fly", "\"fly\" isn't a command. Type help to see them."),
   )
   var game = Game(:cottage, 7)
@@ -210,4 +211,65 @@ test "the best route is named, and then reviewed as a plan" {
   expect review.text.contains(outlook)
   expect respond(edit game, "route") == Reply { text: "Your best route is {climb}.\n{review.text}" }
   expect game.trials_left() == house.trials - runs.lines().size
+}
+
+test "a hint suggests a trial with the share of each total, and doesn't walk it" {
+  var game = Game(:cottage, 7)
+  expect respond(edit game, "hint") == Reply {
+    text: """
+      You could try 2L 4L 6L 8L 6L.
+        0 creaks: 30%
+        1 creak: 30%
+        2 creaks: 22%
+        3 creaks: 15%
+        4 creaks: 4%
+      """,
+  }
+
+  expect game.trials_left() == 5
+  expect reply_to(["try 2L 4L 6L 8L 6L", "hint"]).text
+    == "You could try 8L 10L.\n  0 creaks: 67%\n  1 creak: 33%"
+}
+
+test "no hint is needed once a climb is proved, even if no trials are left" {
+  needless = Reply { text: "You need no more trials. Type route to see your climb." }
+  expect reply_to(["try 2L 4L 6L 8L 6L", "try 8L 10L", "hint"]) == needless
+  lines = ["try 2L 4L", "try 4L 6L", "try 6L 8L", "try 1R 3R", "try 8L 10L", "hint"]
+  expect reply_to(lines, seed: 9) == needless
+}
+
+// Checks that each of these runs is suggested in turn, and walks it.
+fn follow_hints(edit game: Game, runs: [Str]) {
+  for run in runs {
+    expect respond(edit game, "hint") is some(reply)
+      and reply.text.starts_with("You could try {run}.\n")
+    _ = respond(edit game, "try {run}")
+  }
+}
+
+test "hints can lead to a proved climb" {
+  var game = Game(:manor, 6)
+  follow_hints(edit game, ["2L 4L 6L 4L", "6L 8L 10L 8L", "10L 12L 14L 12L", "2L 3L 4L 6L 7L"])
+  expect respond(edit game, "route")?.text == """
+    Your best route is 2L 3L 4L 6L 7L 8L 10L 12L 14L.
+    Your legs can manage that, and it's sure to be silent.
+      Proved safe:    2L-3L  3L-4L  4L-6L  6L-7L  7L-8L  8L-10L  10L-12L
+                      12L-14L
+    """
+}
+
+test "hints follow the best route as it changes, until the trials run out" {
+  var game = Game(:townhouse, 8)
+  follow_hints(edit game, [
+    "2L 4L 6L 4L", "6L 8L 10L 8L", "6L 7L", "6L 7M", "6M 5L 6M 7L 8M", "6M 7M 8R 10R",
+  ])
+  expect respond(edit game, "hint")?.text
+    == "It's too late for trials. Type route to see your best chance."
+  expect respond(edit game, "route")?.text == """
+    Your best route is 2L 4L 5M 6R 7M 8M 10M.
+    Your legs can manage that, but it's a gamble.
+      Proved safe:    2L-4L  6R-7M  7M-8M  8M-10M
+      Not proved:     4L-5M  5M-6R
+    It's silent in 67% of the ways that the beams could lie.
+    """
 }

@@ -3,6 +3,7 @@ import printf
 import ./beams { Frame, Row, shares_beam }
 import ./command { Unreadable }
 import ./game { House, Night }
+import ./hint { Hint }
 import ./notebook { Mark, Notebook }
 import ./share { Share }
 import ./stride { Board, Misstep, Step, is_climb, is_step_up, max_run_boards }
@@ -44,6 +45,7 @@ pub fn rules(house: House) -> Text {
       notes              see every step that your trials prove safe or creaky
       plan 2M 4M ...     check a whole climb against your notes, for free
       route              find the climb with the best odds, by your notes
+      hint               be told a good trial to walk next
       climb 2M 4M ...    wait for night, and make your one climb
       help, quit
     """
@@ -206,6 +208,25 @@ fn step_line(label: Str, steps: [Step]) -> Text {
 }
 
 pub fn best_route(boards: [Board]) -> Text { "Your best route is {route(boards)}." }
+
+pub fn advice(given: Hint) -> Text {
+  match given {
+    :trial(run, shares) => "You could try {route(run)}.\n{total_lines(shares).join("\n")}"
+    :needless => "You need no more trials. Type route to see your climb."
+    :too_late => "It's too late for trials. Type route to see your best chance."
+  }
+}
+
+fn total_lines(shares: [Share]) -> List<Text> {
+  var lines = List<Text>()
+  for total, odds in shares {
+    if odds.part > 0 {
+      lines.push("  {total.with_noun("creak", "creaks")}: {odds.percent()}")
+    }
+  }
+
+  lines
+}
 
 pub fn prompt(trials_left: Int) -> Text {
   if trials_left == 0 {

@@ -7,3 +7,8 @@ test "a long list of steps goes on below its heading, and loses none" {
     "                  8L-9L",
   ]
 }
+
+test "a hint lists a total however rare it is, but not one that's impossible" {
+  shares = [0, 1, 0, 999, 0].map(part => Share { part, whole: 1000 })
+  expect total_lines(shares) == ["  1 creak: under 1%", "  3 creaks: over 99%"]
+}
