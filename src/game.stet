@@ -1,6 +1,7 @@
 // One afternoon of trials on one staircase, and the night's climb.
 import ./beams { Frame, creaks_along, is_silent }
 import ./deduction { Trial }
+import ./hint { Hint }
 import ./notebook { Notebook }
 import ./staircase { Staircase }
 import ./stride { Board, Step, is_climb, is_run }
@@ -17,6 +18,8 @@ pub table House | frame: Frame | treads: Size | trials: Size {
 pub unique type Game {
   pub readonly house: House,
   pub readonly notebook: Notebook,
+  pub readonly hints: Size = 0,
+  pub readonly has_hint: Bool = false,  // one has been counted since the last trial
   stairs: Staircase,
 }
   claim @notebook.frame == @house.frame and @notebook.treads == @house.treads
@@ -73,7 +76,18 @@ pub fn Game.try_run(edit self, run: [Board]) -> Size {
   creaks = @stairs.count_creaks(run)
   trial = Trial { steps, creaks }  // allow(slow-guard): a run has at most four steps
   @notebook = Notebook(@house.frame, @house.treads, @notebook.trials + [trial])
+  @has_hint = false
   creaks
+}
+
+pub fn Game.take_hint(edit self) -> Hint {
+  given = hint.advise(@notebook.trellis(), @trials_left())
+  if given is :trial(_, _) and not @has_hint {
+    @hints += 1
+    @has_hint = true
+  }
+
+  given
 }
 
 pub type Ending =

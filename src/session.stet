@@ -2,7 +2,6 @@
 import ./chart
 import ./command { Command, Unreadable }
 import ./game { Game, OutOfTrials }
-import ./hint
 import ./notebook { Notebook }
 import ./route
 import ./story
@@ -23,9 +22,11 @@ pub fn respond(edit game: Game, line: Str) -> Reply? {
   // No line moves the beams, or changes the house.
   claim game.has_stairs_of(old game) and game.house == old game.house
 
-  // An accepted trial costs one trial, and any other line changes nothing.
+  // An accepted trial costs one trial, and any other line changes nothing but the hints' count.
   claim if makes_trial(old game, line) {
     game.trials_left() == (old game).trials_left() - 1
+  } else if command.parse(line) returns some(:hint) {
+    identical(game.notebook, old game.notebook)
   } else {
     identical(game, old game)
   }
@@ -68,15 +69,16 @@ pub fn respond(edit game: Game, line: Str) -> Reply? {
       and reply.text == rules
   }
 
-  // A climb's reply ends with the verdict on that climb.
+  // A climb's reply ends with the verdict on that climb, and then the lesson.
   claim if makes_climb(old game, line) and command.parse(line) returns some(:climb(climb)) {
     last Game.climb(played, climbed) returned night
       and identical(played, game)
       and climbed == climb
       and last story.verdict(judged) returned verdict
       and judged == night
+      and last story.lesson(_, _, _) returned lesson
       and result is some(reply)
-      and reply.text.ends_with(verdict)
+      and reply.text.ends_with("{verdict}\n\n{lesson}")
   }
 
   obey(edit game, try command.parse(line)) catch refusal {
@@ -100,7 +102,7 @@ fn obey(edit game: Game, order: Command) -> Reply {
     :climb(boards) => Reply { text: play_night(game, boards), ends_game: true }
     :notes => Reply { text: chart.notes(game.notebook) }
     :route => Reply { text: show_route(game.notebook) }
-    :hint => Reply { text: story.advice(hint.advise(game.notebook.trellis(), game.trials_left())) }
+    :hint => Reply { text: story.advice(game.take_hint()) }
     :help => Reply { text: story.rules(game.house) }
     :quit => Reply { text: story.farewell, ends_game: true }
   }
@@ -125,7 +127,9 @@ fn show_route(notebook: Notebook) -> Text {
 
 fn play_night(game: Game, climb: [Board]) -> Text {
   night = game.climb(climb)
-  "{story.climb(night)}\n\n{chart.beams(night)}\n\n{story.verdict(night)}"
+  ways = game.notebook.trellis()
+  lesson = story.lesson(ways.odds(stride.steps_along(climb)), route.best(ways), game.hints)
+  "{story.climb(night)}\n\n{chart.beams(night)}\n\n{story.verdict(night)}\n\n{lesson}"
 }
 
 spec fn makes_trial(game: Game, line: Str) -> Bool {

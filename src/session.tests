@@ -68,7 +68,12 @@ test "a silent climb ends the game, and says how much of it was luck" {
   climb = "climb 2M 4M 6M 8M 10M"
   lucky = reply_to(["try 2M 4M", climb])
   expect lucky.ends_game and not lucky.text.contains("CREAK")
-  expect lucky.text.ends_with("UNHEARD. A silent climb, with 3 steps left to luck.")
+  expect lucky.text.ends_with("""
+    UNHEARD. A silent climb, with 3 steps left to luck.
+
+    By your notes, your climb was silent in 30% of the ways.
+    No climb had better odds.
+    """)
   expect reply_to(["try 2M 4M 6M 8M 10M", climb]).text.contains("\nFLAWLESS.")
 }
 
@@ -77,7 +82,13 @@ test "a creak is played out where it happens, and a silent climb is shown" {
   expect caught.ends_game and caught.text.count("CREAK") == 1
   expect caught.text.contains("\n  3L-5L         CREAK. The snoring stops.\n")
   expect caught.text.contains("\n   3  [B] A  C\n   2   A  B  C\n   1  [A] B  C\n")
-  expect caught.text.ends_with("by 1 creak. This climb would have been silent:\n  2L 4L 6L 8L 10L")
+  expect caught.text.ends_with("""
+    by 1 creak. This climb would have been silent:
+      2L 4L 6L 8L 10L
+
+    By your notes, your climb was silent in 13% of the ways.
+    The best route had 20%: 2L 4L 6L 8L 10L
+    """)
   expect reply_to(["climb 2L 4L 6L 8L 10L"]).text.contains("\nUNHEARD.")
 }
 
@@ -256,6 +267,8 @@ test "hints can lead to a proved climb" {
       Proved safe:    2L-3L  3L-4L  4L-6L  6L-7L  7L-8L  8L-10L  10L-12L
                       12L-14L
     """
+  expect respond(edit game, "climb 2L 3L 4L 6L 7L 8L 10L 12L 14L") is some(night)
+    and night.text.ends_with("in 100% of the ways.\nNo climb had better odds.\nYou took 4 hints.")
 }
 
 test "hints follow the best route as it changes, until the trials run out" {
@@ -272,4 +285,42 @@ test "hints follow the best route as it changes, until the trials run out" {
       Not proved:     4L-5M  5M-6R
     It's silent in 67% of the ways that the beams could lie.
     """
+  expect respond(edit game, "climb 2L 4L 5M 6R 7M 8M 10M") is some(night)
+    and night.text.ends_with("in 67% of the ways.\nNo climb had better odds.\nYou took 6 hints.")
+}
+
+test "only a hint that suggests a trial counts, and none changes the verdict" {
+  lines = ["hint", "try 2L 4L 6L 8L 6L", "hint", "try 8L 10L", "hint", "climb 2L 4L 6L 8L 10L"]
+  expect reply_to(lines).text.ends_with("""
+    FLAWLESS. A silent climb, and you'd proved every step of it.
+
+    By your notes, your climb was silent in 100% of the ways.
+    No climb had better odds.
+    You took 2 hints.
+    """)
+}
+
+test "asking again doesn't count again, even after a trial that's refused" {
+  lines = [
+    "hint",
+    "HINT",
+    "try 1L 5L",
+    "hint",
+    "try 2M 4M 6M 8M 10M",
+    "hint 2L",
+    "climb 2M 4M 6M 8M 10M",
+  ]
+  expect reply_to(lines, seed: 2).text.ends_with("""
+    By your notes, your climb was silent in 0% of the ways.
+    The best route had 21%: 2L 4L 6L 8L 10L
+    You took 1 hint.
+    """)
+}
+
+test "no climb is better than one that ties with the best route" {
+  expect reply_to(["hint", "climb 2R 4R 6R 8R 10R 12R 14R"], :manor).text.ends_with("""
+    By your notes, your climb was silent in 2% of the ways.
+    No climb had better odds.
+    You took 1 hint.
+    """)
 }

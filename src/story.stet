@@ -5,6 +5,7 @@ import ./command { Unreadable }
 import ./game { House, Night }
 import ./hint { Hint }
 import ./notebook { Mark, Notebook }
+import ./route { Route }
 import ./share { Share }
 import ./stride { Board, Misstep, Step, is_climb, is_step_up, max_run_boards }
 
@@ -66,10 +67,10 @@ pub fn trial(run: [Board], creaks: Size) -> Text {
     "You hear {creaks.with_noun("creak", "creaks")}"
   }
 
-  "You tiptoe {route(run)}. {heard}."
+  "You tiptoe {board_names(run)}. {heard}."
 }
 
-fn route(boards: [Board]) -> Text { boards.map(board => "{board}").join(" ") }
+fn board_names(boards: [Board]) -> Text { boards.map(board => "{board}").join(" ") }
 
 const nothing_new = "That settles no new pair yet, but you note it down."
 
@@ -207,11 +208,11 @@ fn step_line(label: Str, steps: [Step]) -> Text {
   "  {label.pad_end(16)}{steps.map(step => "{step}").join("  ")}"
 }
 
-pub fn best_route(boards: [Board]) -> Text { "Your best route is {route(boards)}." }
+pub fn best_route(boards: [Board]) -> Text { "Your best route is {board_names(boards)}." }
 
 pub fn advice(given: Hint) -> Text {
   match given {
-    :trial(run, shares) => "You could try {route(run)}.\n{total_lines(shares).join("\n")}"
+    :trial(run, shares) => "You could try {board_names(run)}.\n{total_lines(shares).join("\n")}"
     :needless => "You need no more trials. Type route to see your climb."
     :too_late => "It's too late for trials. Type route to see your best chance."
   }
@@ -293,7 +294,7 @@ pub fn verdict(night: Night) -> Text {
 
   claim if night.ending is :heard(creaks) {
     result.starts_with("GROUNDED, by {creaks.with_commas()} creak")
-      and result.ends_with(route(night.stairs.way_up))
+      and result.ends_with(board_names(night.stairs.way_up))
   }
 
   match night.ending {
@@ -302,9 +303,20 @@ pub fn verdict(night: Night) -> Text {
       "UNHEARD. A silent climb, with {guesses.with_noun("step", "steps")} left to luck."
     :heard(creaks) => """
       GROUNDED, by {creaks.with_noun("creak", "creaks")}. This climb would have been silent:
-        {route(night.stairs.way_up)}
+        {board_names(night.stairs.way_up)}
       """
   }
+}
+
+pub fn lesson(odds: Share, best: Route, hints: Size) -> Text {
+  var text = "By your notes, your climb was silent in {odds.percent()} of the ways.\n{comparison(odds, best)}"
+  if hints > 0 { text.add("\nYou took {hints.with_noun("hint", "hints")}.") }
+  text
+}
+
+fn comparison(odds: Share, best: Route) -> Text {
+  if best.odds.part <= odds.part { return "No climb had better odds." }
+  "The best route had {best.odds.percent()}: {board_names(best.climb)}"
 }
 
 pub const out_of_trials = "They'd ask what you were doing on the stairs."

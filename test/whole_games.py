@@ -189,7 +189,7 @@ def play(house, seed, runs, climb):
     assert night.count("CREAK") == creaks(climb)
     assert ("GROUNDED" in night) == (creaks(climb) > 0)
     if creaks(climb):
-        way_up = night.splitlines()[-1].split()
+        way_up = re.search("would have been silent:\n(.*)", night)[1].split()
         assert creaks(way_up) == 0 and tread(way_up[0]) <= 2 and tread(way_up[-1]) >= treads - 1
         assert all(tread(a) < tread(b) and in_stride(a, b) for a, b in zip(way_up, way_up[1:]))
         return "GROUNDED", way_up
