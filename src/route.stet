@@ -19,18 +19,15 @@ type Ceilings = Map<Step, List<Int>>
 
 pub fn best(ways: Trellis) -> Route {
   ceilings = find_ceilings(ways)
-  whole = ways.count_silent([])
   var leader = List.filled_by(ways.treads(), i => Board { tread: i + 1, side: :left })
   var most = ways.count_silent(stride.steps_along(leader))
-  var pending = (boards_on(1) + boards_on(2)).map(board => Attempt {
-    boards: [board],
-    level: 0,
-    arrivals: [1],
-    ceiling: whole,
-  })
 
+  // The most promising attempts are tried first, so that more of the others can be given up.
+  starts = (boards_on(1) + boards_on(2)).map(board => Attempt.start(board, ways, ceilings))
+  var pending = starts.sorted_by(start => start.ceiling)
   while pending.pop() is some(attempt) {
-    if attempt.ceiling < most { continue }
+    // Millions of climbs may be sure to creak, so those aren't followed even to break a tie.
+    if attempt.ceiling < most or attempt.ceiling == 0 { continue }
 
     if attempt.foot().is_near_landing(ways.treads()) {
       silent = ways.count_silent(stride.steps_along(attempt.boards))
@@ -39,14 +36,18 @@ pub fn best(ways: Trellis) -> Route {
       }
     }
 
-    // The most promising is tried first, so that more of the others can be given up.
     pending.append(attempt.extend(ways, ceilings).sorted_by(next => next.ceiling))
   }
 
-  Route { climb: leader, odds: Share { part: most, whole } }
+  Route { climb: leader, odds: Share { part: most, whole: ways.count_silent([]) } }
 }
 
 fn boards_on(tread: stride.Tread) -> List<Board> { Side.all.map(side => Board { tread, side }) }
+
+fn Attempt.start(board: Board, ways: Trellis, ceilings: Ceilings) -> Attempt {
+  ceiling = ways.carry_down(ceilings_on(board, ways, ceilings), board.tread, 0, [])[0]
+  Attempt { boards: [board], level: 0, arrivals: [1], ceiling }
+}
 
 fn Attempt.foot(self) -> Board { @boards[@boards.size - 1] }
 

@@ -1,0 +1,49 @@
+#!/usr/bin/env python3
+"""Checks that replies come within two seconds, after the hardest trials that a search has found."""
+import os
+import resource
+import subprocess
+
+# Each is a seed of the manor, and eight trials.
+AFTERNOONS = [
+    # The most ways to tell apart.
+    (1145, """3L 5L 7L 9L 11L, 3M 5M 7M 9M 11M, 3R 5R 7R 9R 11R, 4L 6L 8L 10L 12L,
+        4M 6M 8M 10M 12M, 4R 6R 8R 10R 12R, 5L 7L 9L 11L 13L, 5M 7M 9M 11M 13M"""),
+    # Thousands of climbs are nearly as good as the best.
+    (24, """2M 1R 3R 2M 1R, 3M 5M 7M 9M 11M, 3R 5R 7R 9R 11R, 4L 6L 8L 10L 12L,
+        4M 6M 8M 10M 12M, 4R 6R 8R 10R 12R, 5L 7L 9L 11L 13L, 13M 11M 9M 7M 5M"""),
+    # Every climb from 2R is sure to creak, so they all tie.
+    (32479, """4R 2R 3M 2M 3R, 5L 6L 4L 3L 4L, 13L 12L 13M 12R 10R, 11L 12L 13L 14L 15L,
+        4M 6M 8M 10M 12M, 4R 6R 8R 10R 12R, 14M 12M 13L 14L 13M, 13M 11M 9M 7M 5M"""),
+]
+REPLIES = {
+    "route": "It's silent in",  # This does all the work of a plan too.
+    "climb 2L 4L 6L 8L 10L 12L 14L": "By your notes",
+    "hint": "It's too late",
+}
+
+
+def play(seed, lines):
+    """Returns the output and the processor's time, which a busy machine doesn't add to."""
+    command = [os.environ["PROGRAM"], "--house", "manor", "--seed", str(seed)]
+    before = resource.getrusage(resource.RUSAGE_CHILDREN)
+    output = subprocess.check_output(command, input="\n".join(lines), text=True, timeout=60)
+    after = resource.getrusage(resource.RUSAGE_CHILDREN)
+    return output, after.ru_utime + after.ru_stime - before.ru_utime - before.ru_stime
+
+
+def check_reply(seed, trials, line, expected):
+    output, seconds = play(seed, trials + [line])
+    seconds -= play(seed, trials)[1]
+    print(f"seed {seed}, {len(trials)} trials, {line}: {seconds:.2f} s")
+    assert expected in output and seconds < 2
+
+
+for seed, runs in AFTERNOONS:
+    trials = [f"try {run.strip()}" for run in runs.split(",")]
+    for line, expected in REPLIES.items():
+        check_reply(seed, trials, line, expected)
+
+    # A hint only suggests a trial while one is left.
+    for seven in (trials[1:], trials[:-1]):
+        check_reply(seed, seven, "hint", "You could try")
