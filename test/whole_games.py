@@ -1,12 +1,15 @@
 #!/usr/bin/env python3
 """Plays whole games with the built program through pipes, a line at a time. Everything that it
 printed is then checked against the beams that it uncovers at the end."""
+import collections
 import functools
 import itertools
+import math
 import os
 import random
 import re
 import subprocess
+from fractions import Fraction
 
 HOUSES = {"cottage": (11, "ABC", 5), "townhouse": (11, "AB", 6), "manor": (15, "AB", 8)}
 BOARD = r"\d+[LMR]"
@@ -96,38 +99,57 @@ def printed_marks(replies, notes, treads):
     return charted
 
 
-def could_happen(totals, treads, letters):
-    """Says whether some way of laying the beams gives each (boards, creaks) its total."""
+@functools.cache
+def creaks_by_window(steps, letters):
+    """Counts these steps' creaks for each of the 6 * 6 * 6 ways to lay three treads. A step is two
+    places in a list of those treads' nine boards."""
     rows = [row for row in itertools.product(letters, repeat=3) if set(row) == set(letters)]
+    windows = [sum(window, ()) for window in itertools.product(rows, repeat=3)]
+    return [sum(beams[a] == beams[b] for a, b in steps) for beams in windows]
+
+
+def steps_onto(number, boards):
+    places = [3 * (tread(board) - number + 2) + "LMR".index(board[-1]) for board in boards]
+    return tuple(step for step in zip(places, places[1:]) if 6 <= max(step) < 9)
+
+
+def count_ways(totals, treads, letters):
+    """Counts the ways of laying the beams that give each (boards, creaks) its total."""
     ends = [max(map(tread, boards)) for boards, _ in totals]
 
-    @functools.cache
-    def can_finish(number, last_rows, owed):
-        if any(left < 0 or (left > 0 and end < number) for left, end in zip(owed, ends)):
-            return False
-        if number > treads:
-            return True
-        for row in rows:
-            laid = (*last_rows, row)
+    # The ways so far, by the creaks that are still owed, and then by the last two rows.
+    ways = {tuple(creaks for _, creaks in totals): [1] + [0] * 35}
+    for number in range(1, treads + 1):
+        counts = [creaks_by_window(steps_onto(number, boards), letters) for boards, _ in totals]
+        windows = collections.defaultdict(list)
+        for window, heard in enumerate(zip(*counts)):
+            windows[heard].append(window)
 
-            def beam(board):
-                return laid[tread(board) - number - 1]["LMR".index(board[-1])]
-
-            heard = [
-                sum(
-                    max(tread(a), tread(b)) == number and beam(a) == beam(b)
-                    for a, b in zip(boards, boards[1:])
-                )
-                for boards, _ in totals
-            ]
-            if can_finish(number + 1, laid[-2:], tuple(a - b for a, b in zip(owed, heard))):
-                return True
-        return False
-
-    return can_finish(1, (), tuple(creaks for _, creaks in totals))
+        below, ways = ways, collections.defaultdict(lambda: [0] * 36)
+        for (owed, before), heard in itertools.product(below.items(), windows):
+            left = tuple(a - b for a, b in zip(owed, heard))
+            if all(creaks == 0 or (creaks > 0 and end > number) for creaks, end in zip(left, ends)):
+                after = ways[left]
+                for window in windows[heard]:
+                    after[window % 36] += before[window // 6]
+    return sum(map(sum, ways.values()))
 
 
-def check_plan(review, steps, marks, could_be_silent):
+def percent(share):
+    nearest = math.floor(100 * share + Fraction(1, 2))
+    if 0 < share < 1 and nearest in (0, 100):
+        return "over 99%" if nearest else "under 1%"
+    return f"{nearest}%"
+
+
+def is_climb(boards, treads):
+    goes_up = all(tread(a) < tread(b) and in_stride(a, b) for a, b in zip(boards, boards[1:]))
+    return goes_up and tread(boards[0]) <= 2 and treads - 1 <= tread(boards[-1]) <= treads
+
+
+def check_plan(review, climb, marks, odds):
+    steps = list(zip(climb, climb[1:]))
+    could_be_silent = odds > 0
     listed = [(pair, IS_SAFE[heading]) for pair, heading in listed_steps(review)]
     known = [marks.get(step) for step in steps]
     assert sorted(listed) == sorted(zip(steps, known))
@@ -137,6 +159,35 @@ def check_plan(review, steps, marks, could_be_silent):
     is_hidden = not could_be_silent and False not in known
     assert review.rstrip().endswith("\n" + HIDDEN_CREAK) == is_hidden
     assert review.count(HIDDEN_CREAK) == is_hidden
+    chance = f"\nIt's silent in {percent(odds)} of the ways that the beams could lie."
+    assert review.rstrip().endswith(chance) == ("a gamble" in review) == ("%" in review)
+
+
+def check_hint(hint, route, share):
+    """Checks the replies to `hint` and `route`, while a trial was left."""
+    best = re.findall(BOARD, route.splitlines()[0])
+    if "sure to be silent" in route:
+        assert hint == "You need no more trials. Type route to see your climb.\n\n"
+        return
+    first, *lines = hint.rstrip().splitlines()
+    run = re.findall(BOARD, first)
+    assert 2 <= len(run) <= 5
+    assert all(abs(best.index(a) - best.index(b)) == 1 for a, b in zip(run, run[1:]))
+    assert len(lines) > 1 and lines == [
+        f"  {total} creak{'s' * (total != 1)}: {percent(odds)}"
+        for total in range(len(run))
+        if (odds := share(run, total))
+    ]
+
+
+def check_lesson(night, odds, best, best_odds, took_hint):
+    assert best_odds >= odds
+    assert night.split("\n\n")[-1].splitlines() == [
+        f"By your notes, your climb was silent in {percent(odds)} of the ways.",
+        "No climb had better odds."
+        if odds == best_odds
+        else f"The best route had {percent(best_odds)}: {' '.join(best)}",
+    ] + ["You took 1 hint."] * took_hint
 
 
 def check_story(night, climb, is_heard):
@@ -159,10 +210,13 @@ def play(house, seed, runs, climb):
     command = [os.environ["PROGRAM"], "--house", house, "--seed", str(seed)]
     with subprocess.Popen(command, stdin=subprocess.PIPE, stdout=subprocess.PIPE, text=True) as game:
         read_reply(game)
-        replies = [ask(game, "try", *run) for run in runs]
+        replies = [ask(game, "try", *run) for run in runs[:-1]]
+        hint, hinted_route = ask(game, "hint"), ask(game, "route")
+        replies.append(ask(game, "try", *runs[-1]))
         assert "tiptoe" not in ask(game, "try 1L 2L")
         notes = ask(game, "notes")
         review = ask(game, "plan", *climb)
+        route = ask(game, "route")
         night = ask(game, "climb", *climb)
     assert game.returncode == 0
 
@@ -180,18 +234,28 @@ def play(house, seed, runs, climb):
     for pair, is_safe in marks.items():
         assert is_safe == (creaks(pair) == 0)
 
-    steps = list(zip(climb, climb[1:]))
-    totals = [(run, creaks(run)) for run in runs]
-    check_plan(review, steps, marks, could_happen(totals + [(climb, 0)], treads, letters))
+    def shares_after(walked):
+        totals = [(run, creaks(run)) for run in walked]
+        ways = count_ways(totals, treads, letters)
+        return lambda *heard: Fraction(count_ways(totals + [heard], treads, letters), ways)
 
+    check_hint(hint, hinted_route, shares_after(runs[:-1]))
+    share = shares_after(runs)
+    best = re.findall(BOARD, route.splitlines()[0])
+    assert is_climb(best, treads)
+    odds, best_odds = share(climb, 0), share(best, 0)
+    check_plan(review, climb, marks, odds)
+    check_plan(route, best, marks, best_odds)
+    check_lesson(night, odds, best, best_odds, took_hint="You could try" in hint)
+
+    steps = list(zip(climb, climb[1:]))
     check_story(night, climb, is_heard=creaks(climb) > 0)
     assert re.findall(f"({BOARD})-({BOARD}) +CREAK", night) == list(filter(creaks, steps))
     assert night.count("CREAK") == creaks(climb)
     assert ("GROUNDED" in night) == (creaks(climb) > 0)
     if creaks(climb):
         way_up = re.search("would have been silent:\n(.*)", night)[1].split()
-        assert creaks(way_up) == 0 and tread(way_up[0]) <= 2 and tread(way_up[-1]) >= treads - 1
-        assert all(tread(a) < tread(b) and in_stride(a, b) for a, b in zip(way_up, way_up[1:]))
+        assert creaks(way_up) == 0 and is_climb(way_up, treads)
         return "GROUNDED", way_up
 
     if left_to_luck := sum(step not in marks for step in steps):
