@@ -86,3 +86,55 @@ pub spec fn is_silent(layout: [Row], boards: [Board]) -> Bool {
 pub spec fn is_layout(layout: [Row], frame: Frame, treads: Int) -> Bool {
   layout.size == treads and every row in layout { frame.allows(row) }
 }
+
+// The number of these layouts in which these steps creak this many times.
+pub spec fn count_giving(layouts: [List<Row>], steps: [Step], creaks: Int) -> Int {
+  layouts.count(layout => steps.count(step => shares_beam(layout, step)) == creaks)
+}
+
+// Lists the layouts that begin with the rows in `laid`, and have this many more treads.
+pub spec fn layouts_from(laid: [Row], frame: Frame, more: Int) -> [List<Row>] {
+  decreases max(more, 0)
+  claim every layout in result { goes_on_from(layout, laid, frame, max(more, 0)) }
+
+  if more <= 0 { return [laid] }
+  rows = frame.rows()
+  layouts_from(laid + [rows[0]], frame, more - 1)
+    + layouts_from(laid + [rows[1]], frame, more - 1)
+    + layouts_from(laid + [rows[2]], frame, more - 1)
+    + layouts_from(laid + [rows[3]], frame, more - 1)
+    + layouts_from(laid + [rows[4]], frame, more - 1)
+    + layouts_from(laid + [rows[5]], frame, more - 1)
+}
+
+// No layout is left out of that list, and none is in it twice.
+pub proof fn is_listed_once(layout: [Row], laid: [Row], frame: Frame, more: Int) {
+  require more >= 0
+  claim layouts_from(laid, frame, more).count(each => each == layout)
+    == Int(goes_on_from(layout, laid, frame, more))
+  decreases more
+
+  if more > 0 {
+    rows = frame.rows()
+    prove every row in rows {
+      layouts_from(laid + [row], frame, more - 1).count(each => each == layout)
+        == Int(goes_on_from(layout, laid, frame, more) and layout[laid.size] == row)
+    } by {
+      is_listed_once(layout, laid + [row], frame, more - 1)
+    }
+
+    count_by_rows(laid, frame, more, each => each == layout)
+  }
+}
+
+pub spec fn goes_on_from(layout: [Row], laid: [Row], frame: Frame, more: Int) -> Bool {
+  laid.is_prefix_of(layout)
+    and layout.size == laid.size + more
+    and every i in laid.size..layout.size { frame.allows(layout[i]) }
+}
+
+pub proof fn count_by_rows(laid: [Row], frame: Frame, more: Int, test: fn(List<Row>) -> Bool) {
+  require more > 0
+  claim layouts_from(laid, frame, more).count(test)
+    == frame.rows().sum(row => layouts_from(laid + [row], frame, more - 1).count(test))
+}

@@ -5,11 +5,11 @@
 // creaks are still unexplained. Layouts that agree on those are merged into one Guess. A sweep up
 // the stairs extends each guess by a tread at a time, and a sweep down drops those that led
 // nowhere.
-import ./beams { Frame, Row, is_layout, no_row, row_at, shares_beam }
-import ./stride { Step, Tread, can_reach }
-import ./trellis { Branch, Fork, Trellis }
+import ./beams { Frame, Row, goes_on_from, is_layout, layouts_from, no_row, row_at, shares_beam }
+import ./stride { Step, Tread, are_steps, can_reach }
+import ./trellis { Branch, Fork, Trellis, count_paths, creaks_onto, max_treads }
 
-part proofs/deduction, proofs/completeness
+part proofs/deduction, proofs/completeness, proofs/counting
 
 // A run, and the total that was heard.
 pub data Trial { steps: List<Step>, creaks: Size }
@@ -71,21 +71,70 @@ pub fn can_explain(frame: Frame, treads: Size, trials: [Trial]) -> Bool {
 
 // Returns a trellis with one path for each layout that fits the trials. Each fork is a guess.
 pub fn build_trellis(frame: Frame, treads: Size, trials: [Trial]) -> Trellis {
-  layers = sweep_down(sweep_up(frame, treads, trials))
-  var guesses: List<Guess> = [Guess.hall(trials)], levels = List<List<Fork>>()
-  for i, links in layers {
-    above = Set.of(links.map(link => link.to))
-    levels.push(guesses.map(guess => guess.fork(frame, i + 1, trials, above)))
-    guesses = above.into_list()
+  proved require 0 < treads <= max_treads and stay_within(trials, treads)
+  claim result.treads() == treads
+  claim result.layouts == layouts_from([], frame, treads).filter(layout => explains(layout, trials))
+
+  guesses = kept_guesses(frame, treads, trials)
+  var levels = List<List<Fork>>()
+  for i in 0..treads {
+    invariant levels.size == i
+      and every level in 0..i { are_forks_of(levels[level], guesses, level, frame, trials) }
+
+    levels.push(guesses[i].map(guess => guess.fork(frame, i + 1, trials, guesses[i + 1])))
   }
 
-  levels.push(guesses.map(_ => Fork { branches: [] }))
-  Trellis(levels)
+  levels.push(List.filled(guesses[treads].size, Fork { branches: [] }))
+  proof has_each_layout(levels, guesses, frame, trials)
+  Trellis(
+    levels,
+    proof_only(layouts_from([], frame, treads).filter(layout => explains(layout, trials))),
+  )
+}
+
+// Returns the guesses that both sweeps keep, for the hall and then for each tread.
+fn kept_guesses(frame: Frame, treads: Size, trials: [Trial]) -> List<Set<Guess>> {
+  proved require treads > 0 and stay_within(trials, treads)
+  claim result.size == treads + 1 and span_the_stairs(result, frame, trials)
+
+  layers = sweep_down(sweep_up(frame, treads, trials))
+  guesses = List.filled_by(treads + 1, tread => if tread == 0 {
+    Set.of([Guess.hall(trials)])
+  } else {
+    ends(layers[tread - 1])
+  })
+
+  prove every i, links in layers {
+    every link in links { guesses[i + 1].has(link.to) }
+  }
+
+  prove every tread in 1..=treads {
+    every guess in guesses[tread] {
+      any link in layers[tread - 1] { link.to == guess }
+    }
+  }
+
+  guesses
+}
+
+fn ends(links: [Link]) -> Set<Guess> {
+  claim every link in links { result.has(link.to) }
+  claim every guess in result {
+    any link in links { link.to == guess }
+  }
+
+  Set.of(links.map(link => link.to))
 }
 
 fn Guess.fork(self, frame: Frame, tread: Tread, trials: [Trial], above: Set<Guess>) -> Fork {
+  proved require @has_counts(trials)
+  claim @branches_to(result.branches, frame.rows(), tread, trials, above)
+
+  rows = frame.rows()
   var branches = List<Branch>()
-  for row in frame.rows() {
+  for at, row in rows {
+    invariant branches.size <= at and @branches_to(branches, rows[..at], tread, trials, above)
+
     to = above.position(@extend(row, tread, trials)) else continue
     branches.push(Branch { window: @window(row), to })
   }

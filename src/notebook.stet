@@ -1,9 +1,9 @@
 // What the player knows: the trials, and all that follows from them. A notebook never sees the real
 // staircase, so it can't give anything away.
-import ./beams { Frame, Row, is_layout, is_silent, shares_beam }
+import ./beams { Frame, Row, is_layout, is_silent, layouts_from, shares_beam }
 import ./deduction { Trial, Window, explains, stay_within, window_at }
 import ./stride { Board, Step, can_reach, is_step_up, is_walk }
-import ./trellis { Trellis }
+import ./trellis { Trellis, max_treads }
 
 pub type Mark = safe | creaky | unknown
 
@@ -128,5 +128,22 @@ pub fn Notebook.count_risks(self, boards: [Board]) -> Size {
   stride.steps_along(boards).count(step => @mark(step) is not :safe)
 }
 
+pub spec fn Notebook.ways(self) -> [List<Row>] {
+  layouts_from([], @frame, @treads).filter(layout => explains(layout, @trials))
+}
+
+// The ways are just the layouts that fit the trials, each counted once.
+pub proof fn each_way_counts_once(notebook: Notebook, layout: [Row]) {
+  claim notebook.ways().count(way => way == layout) == Int(notebook.admits(layout))
+  claim notebook.ways().has(layout) == notebook.admits(layout)
+
+  beams.is_listed_once(layout, [], notebook.frame, notebook.treads)
+}
+
 // This is built on demand, so that a trial's reply doesn't wait for it.
-pub fn Notebook.trellis(self) -> Trellis { deduction.build_trellis(@frame, @treads, @trials) }
+pub fn Notebook.trellis(self) -> Trellis {
+  proved require 0 < @treads <= max_treads
+  claim result.layouts == @ways() and result.treads() == @treads
+
+  deduction.build_trellis(@frame, @treads, @trials)
+}

@@ -1,6 +1,6 @@
 // The sentences that the player reads.
 import printf
-import ./beams { Frame, Row, shares_beam }
+import ./beams { Frame, Row, count_giving, shares_beam }
 import ./command { Unreadable }
 import ./game { House, Night }
 import ./hint { Hint }
@@ -8,6 +8,7 @@ import ./notebook { Mark, Notebook }
 import ./route { Route }
 import ./share { Share }
 import ./stride { Board, Misstep, Step, is_climb, is_step_up, max_run_boards }
+import ./trellis { max_treads }
 
 table beam_names(frame: Frame) -> Str {
   :two_beams   => "two hidden beams, ash and beech"
@@ -107,6 +108,7 @@ const hidden_creak = "At least one of the unproved steps must creak."
 
 pub fn plan(notebook: Notebook, steps: [Step]) -> Text {
   proved require every step in steps { notebook.covers(step) }
+  proved require notebook.treads <= max_treads
 
   // The plan is judged as a whole, by every layout that fits the trials.
   spec can_creak = notebook.could_creak(steps)
@@ -130,7 +132,11 @@ pub fn plan(notebook: Notebook, steps: [Step]) -> Text {
     listed == steps.filter(step => notebook.proved_mark(step) == mark)
   }
 
+  // Just a gamble is given odds, and they're an exact count of the ways.
   claim (chance called) == (can_creak and not must_creak)
+  claim before chance(odds) {
+    odds.part == count_giving(notebook.ways(), steps, 0) and odds.whole == notebook.ways().size
+  }
 
   // The outlook and all three lists are shown, and then only a gamble's odds, or a creak that the
   // lists don't account for.

@@ -178,6 +178,12 @@ pub spec fn is_step_up(step: Step, treads: Int) -> Bool {
   step.from.tread < step.to.tread <= treads and can_reach(step.from, step.to)
 }
 
+pub spec fn are_steps(steps: [Step], treads: Int) -> Bool {
+  every step in steps {
+    can_reach(step.from, step.to) and step.upper_tread() <= treads
+  }
+}
+
 pub spec fn is_walk(boards: [Board], treads: Int) -> Bool {
   (every board in boards { board.tread <= treads })
     and every i in 1..boards.size { can_reach(boards[i - 1], boards[i]) }

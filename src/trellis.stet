@@ -3,38 +3,98 @@
 // A trellis has a level of forks for the hall, and another for each tread. Each branch lays the
 // next tread's row, and leads to a fork on the next level. So a path from the hall to the top level
 // is a layout, and layouts that can go on in the same ways share a fork.
+import ./beams { Row, count_giving }
 import ./deduction { Window }
 import ./share { Share }
-import ./stride { Step, max_run_boards }
+import ./stride { Step, are_steps, max_run_boards }
+
+part proofs/trellis
+
+// Every house is far shorter. Up to here, a count of layouts fits in a Size.
+pub const max_treads = 20
 
 // `to` is a position in the next level.
 pub data Branch { window: Window, to: Size }
 
-pub data Fork { branches: List<Branch> }
+pub data Fork { branches: List<Branch> } where branches.size <= 6
 
-pub type Trellis { pub readonly levels: List<List<Fork>> }
+pub type Trellis {
+  pub readonly levels: List<List<Fork>>,
+  pub readonly layouts: ProofOnly<List<List<Row>>>,
+}
+  claim are_joined(@levels) and stand_for(@levels, @layouts)
 
-pub fn Trellis.new(take levels: List<List<Fork>>) -> Trellis { Trellis { levels } }
+pub fn Trellis.new(take levels: List<List<Fork>>, layouts: ProofOnly<List<List<Row>>>) -> Trellis {
+  proved require are_joined(levels) and stand_for(levels, layouts)
+
+  Trellis { levels, layouts }
+}
 
 pub fn Trellis.treads(self) -> Size { @levels.size - 1 }
+
+pub spec fn Trellis.count_giving(self, steps: [Step], creaks: Int) -> Int {
+  count_giving(@layouts, steps, creaks)
+}
 
 // A number of paths for each total that a trial could have, from 0 creaks up.
 pub type Tally = [Int; max_run_boards]
 
 // Counts the paths by how many of these steps creak. Totals too high for a Tally are left out.
 pub fn Trellis.tally(self, steps: [Step]) -> Tally {
+  proved require are_steps(steps, @treads())
+  claim every total, paths in result { paths == @count_giving(steps, total) }
+  claim every paths in result { 0 <= paths <= max_paths }
+
   var tallies: List<Tally> = List.filled(@levels[@treads()].size, [1, 0, 0, 0, 0])
   for level in reverse 0..@treads() {
-    arriving = steps.filter(step => step.upper_tread() == level + 1)
-    tallies = @levels[level].map(fork => fork.tally(arriving, tallies))
+    invariant are_tallies(tallies, @levels, level, steps)
+
+    tallies = @tally_level(level, steps, tallies)
+  }
+
+  proof fits(@treads())
+  prove every total in 0..max_run_boards { tallies[0][total] == @count_giving(steps, total) } by {
+    paths_are_layouts(self, steps, total)
   }
 
   tallies[0]
 }
 
+fn Trellis.tally_level(self, level: Size, steps: [Step], above: [Tally]) -> List<Tally> {
+  proved require level < @treads() and are_tallies(above, @levels, level + 1, steps)
+  claim are_tallies(result, @levels, level, steps)
+
+  proof fits(@treads() - level - 1)
+  arriving = steps.filter(step => step.upper_tread() == level + 1)
+  tallies = @levels[level].map(fork => fork.tally(arriving, above))
+  prove every at in 0..tallies.size {
+    every total in 0..max_run_boards {
+      tallies[at][total] == count_paths(@levels, level, at, steps, total)
+    }
+  } by {
+    tallies_add_up(@levels, level, at, steps, above, total)
+  }
+
+  tallies
+}
+
 fn Fork.tally(self, arriving: [Step], above: [Tally]) -> Tally {
+  proved require every branch in @branches { branch.to < above.size }
+  proved require every onward in above {
+    every paths in onward { 0 <= paths <= max_paths }
+  }
+
+  claim every total, paths in result {
+    paths == @branches.sum(branch => branch.tallied(arriving, above, total))
+  }
+
   var tally: Tally = [0; max_run_boards]
-  for branch in @branches {
+  for i, branch in @branches {
+    invariant every total, paths in tally {
+      0 <= paths <= i * max_paths
+        and paths == @branches[..i].sum(done => done.tallied(arriving, above, total))
+    }
+
     creaks = branch.creaks(arriving)
     onward = above[branch.to]
     for total in 0..max_run_boards {
@@ -45,10 +105,18 @@ fn Fork.tally(self, arriving: [Step], above: [Tally]) -> Tally {
   tally
 }
 
-pub fn Trellis.count_silent(self, steps: [Step]) -> Int { @tally(steps)[0] }
+pub fn Trellis.count_silent(self, steps: [Step]) -> Size {
+  proved require are_steps(steps, @treads())
+  claim result == @count_giving(steps, 0)
+
+  @tally(steps)[0]
+}
 
 // Returns the share of the paths in which all of these steps are silent.
 pub fn Trellis.odds(self, steps: [Step]) -> Share {
+  proved require are_steps(steps, @treads())
+  claim result.part == @count_giving(steps, 0) and result.whole == @layouts.size
+
   Share { part: @count_silent(steps), whole: @count_silent([]) }
 }
 
@@ -102,3 +170,51 @@ fn Fork.gather(self, arriving: [Step], above: [Int]) -> Int {
 }
 
 fn Branch.creaks(self, arriving: [Step]) -> Size { arriving.count(step => @window.creaks(step)) }
+
+// The hall has one fork, and every branch leads to a fork.
+pub spec fn are_joined(levels: [List<Fork>]) -> Bool {
+  1 <= levels.size <= max_treads + 1 and levels[0].size == 1 and every level in 0..levels.size - 1 {
+    every fork in levels[level] {
+      every branch in fork.branches { branch.to < levels[level + 1].size }
+    }
+  }
+}
+
+// Whatever the steps, just as many paths as layouts give each total.
+pub spec fn stand_for(levels: [List<Fork>], layouts: [List<Row>]) -> Bool {
+  opaque
+  every steps: List<Step>, creaks: Int {
+    if are_steps(steps, levels.size - 1) {
+      count_paths(levels, 0, 0, steps, creaks) == count_giving(layouts, steps, creaks)
+    }
+  }
+}
+
+// The number of paths from one fork to the top, along which these steps creak this many times.
+pub spec fn count_paths(
+  levels: [List<Fork>],
+  level: Int,
+  at: Int,
+  steps: [Step],
+  creaks: Int,
+) -> Int {
+  decreases max(levels.size - level, 0)
+  claim 0 <= result <= 6.power(levels.size - 1 - level)
+  claim if creaks < 0 { result == 0 }
+
+  if not (0 <= level < levels.size and 0 <= at < levels[level].size) { return 0 }
+  if level == levels.size - 1 { return Int(creaks == 0) }
+  levels[level][at].branches.sum(
+    branch => count_paths(
+      levels,
+      level + 1,
+      branch.to,
+      steps,
+      creaks - creaks_onto(level + 1, branch.window, steps),
+    )
+  )
+}
+
+pub spec fn creaks_onto(tread: Int, window: Window, steps: [Step]) -> Int {
+  steps.count(step => step.upper_tread() == tread and window.creaks(step))
+}
