@@ -58,15 +58,8 @@ fn Attempt.extend(self, ways: Trellis, ceilings: Ceilings) -> List<Attempt> {
     boards: @boards + [step.to],
     level,
     arrivals,
-    ceiling: weigh(arrivals, ceilings[step]),
+    ceiling: ways.join(arrivals, ceilings[step], level),
   })
-}
-
-fn weigh(arrivals: [Int], onward: [Int]) -> Int {
-  var total = 0
-  for fork, paths in arrivals { total += paths * onward[fork] }
-
-  total
 }
 
 fn find_ceilings(ways: Trellis) -> Ceilings {

@@ -44,3 +44,127 @@ proof fn paths_are_layouts(ways: Trellis, steps: [Step], creaks: Int) {
 
   unfold stand_for(ways.levels, ways.layouts)
 }
+
+spec fn Trellis.silent_along(self, branches: [Branch], level: Int, steps: [Step]) -> Int {
+  branches.sum(
+    branch => count_paths(
+      @levels,
+      level + 1,
+      branch.to,
+      steps,
+      0 - creaks_onto(level + 1, branch.window, steps),
+    )
+  )
+}
+
+proof fn more_arrivals(
+  ways: Trellis,
+  arrivals: [Int],
+  level: Int,
+  at: Int,
+  more: Int,
+  steps: [Step],
+) {
+  require 0 <= at < arrivals.size
+  claim ways.silent_through(arrivals.with_item_at(at, arrivals[at] + more), level, steps)
+    == ways.silent_through(arrivals, level, steps)
+      + more * count_paths(ways.levels, level, at, steps, 0)
+
+  end = arrivals.size - 1
+  changed = arrivals.with_item_at(at, arrivals[at] + more)
+  if at < end {
+    more_arrivals(ways, arrivals[..end], level, at, more, steps)
+    prove changed[..end] == arrivals[..end].with_item_at(at, arrivals[at] + more)
+  } else {
+    prove changed[..end] == arrivals[..end]
+  }
+}
+
+// A branch that creaks has no silent paths, and any other passes them all on to its fork.
+proof fn one_more_branch(
+  ways: Trellis,
+  above: [Int],
+  paths: Int,
+  branches: [Branch],
+  i: Int,
+  level: Int,
+  arriving: [Step],
+) {
+  require paths >= 0 and 0 <= i < branches.size and branches[i].to < above.size
+  require every step in arriving { step.upper_tread() == level + 1 }
+
+  spec branch = branches[i]
+  spec is_quiet = arriving.count(step => branch.window.creaks(step)) == 0
+  spec after = above.with_item_at(branch.to, above[branch.to] + paths)
+  claim every whole: List<Step> {
+    if are_among(arriving, whole) {
+      paths * ways.silent_along(branches[..i + 1], level, whole)
+          - paths * ways.silent_along(branches[..i], level, whole)
+        <= if is_quiet {
+          ways.silent_through(after, level + 1, whole)
+            - ways.silent_through(above, level + 1, whole)
+        } else {
+          0
+        }
+    }
+  } by {
+    more_arrivals(ways, above, level + 1, branch.to, paths, whole)
+    prove if not is_quiet { creaks_onto(level + 1, branch.window, whole) > 0 }
+    prove ways.silent_along(branches[..i + 1], level, whole)
+      == ways.silent_along(branches[..i], level, whole)
+        + if creaks_onto(level + 1, branch.window, whole) > 0 {
+          0
+        } else {
+          count_paths(ways.levels, level + 1, branch.to, whole, 0)
+        }
+  }
+}
+
+spec fn Fork.gathered(self, arriving: [Step], above: [Int]) -> Int {
+  @branches.sum(branch => branch.gathered(arriving, above))
+}
+
+spec fn Branch.gathered(self, arriving: [Step], above: [Int]) -> Int {
+  if @to < above.size and arriving.count(step => @window.creaks(step)) == 0 {
+    above[@to]
+  } else {
+    0
+  }
+}
+
+proof fn gathers_six_at_most(fork: Fork, arriving: [Step], above: [Int], most: Int) {
+  require most >= 0 and every paths in above { 0 <= paths <= most }
+  claim 0 <= fork.gathered(arriving, above) <= 6 * most
+
+  sum_bounds(fork.branches, branch => branch.gathered(arriving, above), 0, most)
+}
+
+proof fn gathers_enough(
+  ways: Trellis,
+  above: [Int],
+  level: Int,
+  at: Int,
+  steps: [Step],
+  whole: [Step],
+) {
+  require level >= 0 and ways.are_departures(above, level + 1) and 0 <= at < ways.levels[level].size
+  require are_among(steps, whole) and ways.are_ceilings(above, level + 1, whole)
+
+  spec arriving = steps.filter(step => step.upper_tread() == level + 1)
+  claim count_paths(ways.levels, level, at, whole, 0)
+    <= ways.levels[level][at].gathered(arriving, above)
+
+  prove every branch in ways.levels[level][at].branches {
+    count_paths(
+      ways.levels,
+      level + 1,
+      branch.to,
+      whole,
+      0 - creaks_onto(level + 1, branch.window, whole),
+    ) <= branch.gathered(arriving, above)
+  } by {
+    prove if arriving.count(step => branch.window.creaks(step)) > 0 {
+      creaks_onto(level + 1, branch.window, whole) > 0
+    }
+  }
+}
