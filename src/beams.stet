@@ -92,6 +92,27 @@ pub spec fn count_giving(layouts: [List<Row>], steps: [Step], creaks: Int) -> In
   layouts.count(layout => steps.count(step => shares_beam(layout, step)) == creaks)
 }
 
+pub spec fn count_silent(layouts: [List<Row>], climb: [Board]) -> Int {
+  layouts.count(layout => is_silent(layout, climb))
+}
+
+// It makes no difference whether creaks are counted along some boards or over their steps.
+pub proof fn steps_count_alike(layouts: [List<Row>], boards: [Board], steps: [Step], creaks: Int) {
+  require steps.size == max(boards.size - 1, 0)
+  require every i, step in steps { step.from == boards[i] and step.to == boards[i + 1] }
+  claim count_giving(layouts, steps, 0) == count_silent(layouts, boards)
+  claim count_giving(layouts, steps, creaks)
+    == layouts.count(layout => creaks_along(layout, boards) == creaks)
+
+  prove every layout in layouts {
+    steps.count(step => shares_beam(layout, step)) == creaks_along(layout, boards)
+  }
+
+  prove every layout in layouts {
+    (creaks_along(layout, boards) == 0) == is_silent(layout, boards)
+  }
+}
+
 // Lists the layouts that begin with the rows in `laid`, and have this many more treads.
 pub spec fn layouts_from(laid: [Row], frame: Frame, more: Int) -> [List<Row>] {
   decreases max(more, 0)

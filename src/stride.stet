@@ -78,12 +78,15 @@ pub fn Board.steps_up(self, treads: Size) -> List<Step> {
 // Returns the steps that lead up from any board, from the bottom of the stairs to the top.
 pub fn all_steps_up(treads: Size) -> List<Step> {
   claim every step: Step { result.has(step) == is_step_up(step, treads) }
+  claim start_in_order(result)
 
   var steps = List<Step>()
   for below in 0..treads {
     invariant every step: Step {
       steps.has(step) == (is_step_up(step, treads) and step.from.tread <= below)
     }
+
+    invariant start_in_order(steps)
 
     for side in Side.all {
       steps.append(Board { tread: below + 1, side }.steps_up(treads))
@@ -103,8 +106,12 @@ pub fn steps_along(boards: [Board]) -> List<Step> {
 
 // A tie goes to fewer boards, and then to the lower or else more leftward of the first that differ.
 pub fn wins_tie(boards: [Board], other: [Board]) -> Bool {
+  claim result == comes_first(boards, other)
+
   if boards.size != other.size { return boards.size < other.size }
   for i, board in boards {
+    invariant every j in 0..i { boards[j] == other[j] }
+
     rival = other[i]
     if board.tread != rival.tread { return board.tread < rival.tread }
     if board.side != rival.side { return Int(board.side) < Int(rival.side) }
@@ -199,4 +206,24 @@ pub spec fn is_climb(boards: [Board], treads: Int) -> Bool {
     and treads + 1 - boards[boards.size - 1].tread <= 2
     and is_walk(boards, treads)
     and every i in 1..boards.size { boards[i - 1].tread < boards[i].tread }
+}
+
+spec fn start_in_order(steps: [Step]) -> Bool {
+  every j in 0..steps.size {
+    every i in 0..j { steps[i].from.tread <= steps[j].from.tread }
+  }
+}
+
+// Boards are numbered from left to right, and then upward.
+spec fn Board.number(self) -> Int { 3 * @tread + Int(@side) }
+
+pub spec fn comes_first(boards: [Board], other: [Board]) -> Bool {
+  if boards.size != other.size { return boards.size < other.size }
+  any i in 0..boards.size {
+    boards[i].number() < other[i].number() and every j in 0..i { boards[j] == other[j] }
+  }
+}
+
+pub proof fn ties_are_ordered(first: [Board], second: [Board], third: [Board]) {
+  claim if comes_first(first, second) and comes_first(second, third) { comes_first(first, third) }
 }

@@ -38,7 +38,7 @@ proof fn tallies_add_up(
     == levels[level][at].branches.sum(branch => branch.tallied(arriving, above, total))
 }
 
-proof fn paths_are_layouts(ways: Trellis, steps: [Step], creaks: Int) {
+pub proof fn paths_are_layouts(ways: Trellis, steps: [Step], creaks: Int) {
   require are_steps(steps, ways.treads()) and steps.size <= 1 << 48 and 0 <= creaks < max_run_boards
   claim count_paths(ways.levels, 0, 0, steps, creaks) == ways.count_giving(steps, creaks)
 

@@ -1,0 +1,197 @@
+// Why the search misses nothing: any climb that would beat the leader begins with a pending
+// attempt, and is silent on no more paths than that attempt's ceiling.
+part of route
+
+spec fn silent_paths(ways: Trellis, climb: [Board]) -> Int {
+  trellis.count_paths(ways.levels, 0, 0, steps_along(climb), 0)
+}
+
+proof fn paths_are_ways(ways: Trellis, climb: [Board]) {
+  require is_climb(climb, ways.treads()) and climb.size <= 1 << 48
+  claim stride.are_steps(steps_along(climb), ways.treads())
+  claim silent_paths(ways, climb) == ways.count_giving(steps_along(climb), 0)
+  claim silent_paths(ways, climb) == count_silent(ways.layouts, climb)
+
+  trellis.paths_are_layouts(ways, steps_along(climb), 0)
+  beams.steps_count_alike(ways.layouts, climb, steps_along(climb), 0)
+}
+
+spec fn are_ceilings_for(paths: [Int], step: Step, ways: Trellis) -> Bool {
+  ways.are_departures(paths, step.from.tread) and every climb: List<Board> {
+    if is_climb(climb, ways.treads()) and steps_along(climb).has(step) {
+      ways.are_ceilings(paths, step.from.tread, steps_along(climb))
+    }
+  }
+}
+
+spec fn cover(ceilings: Ceilings, step: Step, ways: Trellis) -> Bool {
+  ceilings.get(step) is some(paths) and are_ceilings_for(paths, step, ways)
+}
+
+spec fn cover_from(ceilings: Ceilings, tread: Int, ways: Trellis) -> Bool {
+  every step: Step {
+    if is_step_up(step, ways.treads()) and step.from.tread >= tread { cover(ceilings, step, ways) }
+  }
+}
+
+proof fn goes_on(climb: [Board], board: Board, treads: Int) {
+  require is_climb(climb, treads)
+    and climb.has(board)
+    and board.tread < treads - 1
+    and climb.size <= 1 << 48
+  claim any step in steps_along(climb) { step.from == board and is_step_up(step, treads) }
+
+  if climb.find(board) is some(at) {
+    prove at < climb.size - 1 and is_step_up(steps_along(climb)[at], treads)
+  }
+}
+
+proof fn shares_steps(boards: [Board], climb: [Board]) {
+  require boards.is_prefix_of(climb) and climb.size <= 1 << 48
+  claim trellis.are_among(steps_along(boards), steps_along(climb))
+
+  prove every i, step in steps_along(boards) { steps_along(climb)[i] == step }
+}
+
+spec fn starts_a_climb(boards: [Board], treads: Int) -> Bool {
+  boards.size > 0
+    and boards[0].tread <= 2
+    and stride.is_walk(boards, treads)
+    and every i in 1..boards.size { boards[i - 1].tread < boards[i].tread }
+}
+
+spec fn Attempt.is_sound(self, ways: Trellis) -> Bool {
+  starts_a_climb(@boards, ways.treads())
+    and @level <= @foot().tread
+    and ways.are_arrivals(@arrivals, @level)
+    and every climb: List<Board> {
+      if is_climb(climb, ways.treads()) and @boards.is_prefix_of(climb) {
+        silent_paths(ways, climb) <= @ceiling
+          and silent_paths(ways, climb)
+            <= ways.silent_through(@arrivals, @level, steps_along(climb))
+      }
+    }
+}
+
+spec fn are_sound(attempts: [Attempt], ways: Trellis) -> Bool {
+  every attempt in attempts { attempt.is_sound(ways) }
+}
+
+spec fn lead_to(attempts: [Attempt], climb: [Board]) -> Bool {
+  any attempt in attempts { attempt.boards.is_prefix_of(climb) }
+}
+
+spec fn Attempt.is_replaced_by(self, onward: [Attempt], treads: Int) -> Bool {
+  onward.size <= 4
+    and (every next in onward { @foot().tread < next.foot().tread <= treads })
+    and every climb: List<Board> {
+      if is_climb(climb, treads) and @boards.is_prefix_of(climb) and climb.size > @boards.size {
+        lead_to(onward, climb)
+      }
+    }
+}
+
+proof fn misses_no_step(attempt: Attempt, steps: [Step], onward: [Attempt], treads: Int) {
+  require every step: Step {
+    steps.has(step) == (step.from == attempt.foot() and is_step_up(step, treads))
+  }
+
+  require onward.size == steps.size and steps.size <= 4
+  require every i, step in steps { onward[i].boards == attempt.boards + [step.to] }
+  claim attempt.is_replaced_by(onward, treads)
+
+  prove every i, next in onward { steps.has(steps[i]) and next.foot() == steps[i].to }
+  prove every climb: List<Board> {
+    if is_climb(climb, treads)
+        and attempt.boards.is_prefix_of(climb)
+        and climb.size > attempt.boards.size {
+      lead_to(onward, climb)
+    }
+  } by {
+    step = Step { from: attempt.foot(), to: climb[attempt.boards.size] }
+    prove steps.has(step)
+    if steps.find(step) is some(at) { prove onward[at].boards.is_prefix_of(climb) }
+  }
+}
+
+spec fn beats(climb: [Board], leader: [Board], ways: Trellis) -> Bool {
+  silent = silent_paths(ways, climb)
+  silent > silent_paths(ways, leader)
+    or (silent == silent_paths(ways, leader) and comes_first(climb, leader))
+}
+
+spec fn is_rival(climb: [Board], leader: [Board], ways: Trellis) -> Bool {
+  is_climb(climb, ways.treads()) and silent_paths(ways, climb) > 0 and beats(climb, leader, ways)
+}
+
+spec fn leaves_no_rival(pending: [Attempt], leader: [Board], ways: Trellis) -> Bool {
+  every climb: List<Board> {
+    if is_rival(climb, leader, ways) { lead_to(pending, climb) }
+  }
+}
+
+// An attempt is replaced by four at most, which are all higher up.
+spec fn work_left(pending: [Attempt], treads: Int) -> Int {
+  claim result >= 0
+
+  pending.sum(attempt => 5.power(treads - attempt.foot().tread))
+}
+
+proof fn sets_aside(
+  before: [Attempt],
+  pending: [Attempt],
+  attempt: Attempt,
+  leader: [Board],
+  ways: Trellis,
+) {
+  require before == pending + [attempt] and leader.size <= 1 << 48
+  require are_sound(before, ways) and leaves_no_rival(before, leader, ways)
+  claim attempt.is_sound(ways) and are_sound(pending, ways)
+  claim work_left(pending, ways.treads()) < work_left(before, ways.treads())
+  claim if attempt.ceiling < silent_paths(ways, leader) or attempt.ceiling == 0 {
+    leaves_no_rival(pending, leader, ways)
+  }
+}
+
+proof fn follows_up(
+  before: [Attempt],
+  pending: [Attempt],
+  attempt: Attempt,
+  onward: [Attempt],
+  earlier: [Board],
+  leader: [Board],
+  ways: Trellis,
+) {
+  spec treads = ways.treads()
+
+  require before == pending + [attempt] and attempt.is_replaced_by(onward, treads)
+  require earlier.size <= 1 << 48 and leader.size <= 1 << 48
+  require leaves_no_rival(before, earlier, ways)
+    and (leader == earlier or beats(leader, earlier, ways))
+  require not is_rival(attempt.boards, leader, ways)
+
+  claim leaves_no_rival(pending + onward, leader, ways)
+  claim work_left(pending + onward, treads) < work_left(before, treads)
+
+  leaves_less_work(attempt, onward, treads)
+  prove every climb: List<Board> {
+    if is_rival(climb, leader, ways) { lead_to(pending + onward, climb) }
+  } by {
+    stride.ties_are_ordered(climb, leader, earlier)
+    prove lead_to(before, climb) and climb != attempt.boards
+    prove lead_to(pending, climb) or lead_to(onward, climb)
+  }
+}
+
+proof fn leaves_less_work(attempt: Attempt, onward: [Attempt], treads: Int) {
+  require attempt.is_replaced_by(onward, treads)
+
+  spec above = treads - attempt.foot().tread
+  claim work_left(onward, treads) < 5.power(above)
+
+  prove every next in onward { 5.power(treads - next.foot().tread) <= 5.power(above - 1) } by {
+    power_of_sum(5, treads - next.foot().tread, next.foot().tread - attempt.foot().tread - 1)
+  }
+
+  sum_bounds(onward, next => 5.power(treads - next.foot().tread), 0, 5.power(above - 1))
+}
