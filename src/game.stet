@@ -3,6 +3,7 @@ import ./beams { Frame, creaks_along, is_silent }
 import ./deduction { Trial }
 import ./hint { Hint }
 import ./notebook { Notebook }
+import ./route { Route }
 import ./staircase { Staircase }
 import ./stride { Board, Step, is_climb, is_run }
 
@@ -24,6 +25,7 @@ pub unique type Game {
 }
   claim @notebook.frame == @house.frame and @notebook.treads == @house.treads
   claim @notebook.trials.size <= @house.trials
+  claim @hints <= @notebook.trials.size + Int(@has_hint)
   // Each count in the notebook is exact for the real beams.
   claim @notebook.admits(@stairs.layout)
   // The beams never move, and no trial is forgotten or given back.
@@ -38,6 +40,7 @@ pub data OutOfTrials {}
 pub fn Game.new(house: House, seed: u64) -> Game {
   claim terminates
   claim result.house == house and result.trials_left() == house.trials
+  claim result.hints == 0 and not result.has_hint
 
   Game {
     house,
@@ -59,6 +62,7 @@ pub fn Game.try_run(edit self, run: [Board]) -> Size {
   claim succeeds == ((old self).trials_left() > 0 and is_run(run, @house.treads))
   claim if fails { identical(self, old self) }
   claim if succeeds { @trials_left() == (old self).trials_left() - 1 }
+  claim if succeeds { @hints == old @hints and not @has_hint }
   claim if succeeds { result == creaks_along(@stairs.layout, run) }
 
   // The notebook is told what the player heard, and nothing else.
@@ -81,6 +85,19 @@ pub fn Game.try_run(edit self, run: [Board]) -> Size {
 }
 
 pub fn Game.take_hint(edit self) -> Hint {
+  claim @stairs == old @stairs and @house == old @house and identical(@notebook, old @notebook)
+  claim result.suits(route.best(@notebook.trellis()), @notebook.ways(), @trials_left())
+
+  // A suggested trial may be walked now, and its total can't already be told.
+  claim if result is :trial(run, _) {
+    @trials_left() > 0 and is_run(run, @house.treads) and hint.is_in_doubt(@notebook.ways(), run)
+  }
+
+  // Only the first suggestion since the last trial is counted.
+  claim @hints == old @hints + Int(result is :trial(_, _) and not old @has_hint)
+  claim @has_hint == (old @has_hint or result is :trial(_, _))
+
+  proof has_a_chance(self)
   given = hint.advise(@notebook.trellis(), @trials_left())
   if given is :trial(_, _) and not @has_hint {
     @hints += 1
@@ -88,6 +105,16 @@ pub fn Game.take_hint(edit self) -> Hint {
   }
 
   given
+}
+
+// The real staircase is one of the ways, so the best route is never sure to creak.
+pub proof fn has_a_chance(game: Game) {
+  claim every best: Route {
+    if best.is_best(game.notebook.ways(), game.house.treads) { best.odds.part > 0 }
+  }
+
+  notebook.each_way_counts_once(game.notebook, game.stairs.layout)
+  prove beams.count_silent(game.notebook.ways(), game.stairs.way_up) > 0
 }
 
 pub type Ending =

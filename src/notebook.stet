@@ -140,6 +140,25 @@ pub proof fn each_way_counts_once(notebook: Notebook, layout: [Row]) {
   beams.is_listed_once(layout, [], notebook.frame, notebook.treads)
 }
 
+// So a climb is silent in all of the ways, or in none, only when the trials prove it.
+pub proof fn sure_odds_are_proved(notebook: Notebook, climb: [Board]) {
+  spec silent = beams.count_silent(notebook.ways(), climb)
+  claim (silent == notebook.ways().size) == notebook.proves_silent(climb)
+  claim (silent == 0) == every layout: List<Row> {
+    if notebook.admits(layout) { not is_silent(layout, climb) }
+  }
+
+  prove every layout: List<Row> { notebook.ways().has(layout) == notebook.admits(layout) } by {
+    each_way_counts_once(notebook, layout)
+  }
+}
+
+pub spec fn Notebook.proves_silent(self, climb: [Board]) -> Bool {
+  every layout: List<Row> {
+    if @admits(layout) { is_silent(layout, climb) }
+  }
+}
+
 // This is built on demand, so that a trial's reply doesn't wait for it.
 pub fn Notebook.trellis(self) -> Trellis {
   proved require 0 < @treads <= max_treads

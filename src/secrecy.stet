@@ -37,6 +37,7 @@ pub fn stay_alike(edit one: Game, edit other: Game, line: Str) -> ProofOnly<Bool
   proof {
     unfold session.respond
     unfold Game.try_run
+    unfold Game.take_hint
     unfold Game.climb
   }
 

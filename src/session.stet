@@ -1,11 +1,13 @@
 // Answers each line that the player types.
+import ./beams { count_silent }
 import ./chart
 import ./command { Command, Unreadable }
 import ./game { Game, OutOfTrials }
-import ./notebook { Notebook }
+import ./notebook { Notebook, sure_odds_are_proved }
 import ./route
 import ./story
 import ./stride { Board, Misstep, is_climb, is_run }
+import ./trellis { max_treads }
 
 pub data Reply { text: Text, ends_game: Bool = false }
 
@@ -44,7 +46,12 @@ pub fn respond(edit game: Game, line: Str) -> Reply? {
   }
 
   // Only a whole climb is reviewed, so no part of one is called manageable or silent.
-  claim (story.plan called) == makes_plan(game, line)
+  claim (story.plan called) == (makes_plan(game, line) or command.parse(line) returns some(:route))
+  claim before story.plan(notes, steps) {
+    any climb: List<Board> {
+      is_climb(climb, notes.treads) and steps == stride.steps_along(climb)
+    }
+  }
 
   // A plan's reply is the review of all its steps, by the notebook as it stands.
   claim if makes_plan(game, line) and command.parse(line) returns some(:plan(climb)) {
@@ -60,6 +67,19 @@ pub fn respond(edit game: Game, line: Str) -> Reply? {
       and identical(notes, game.notebook)
       and result is some(reply)
       and reply.text == drawing
+  }
+
+  claim if command.parse(line) returns some(:route) {
+    last show_route(notes) returned shown
+      and identical(notes, game.notebook)
+      and result is some(reply)
+      and reply.text == shown
+  }
+
+  claim if command.parse(line) returns some(:hint) {
+    last Game.take_hint(_) returned given
+      and result is some(reply)
+      and reply.text == story.advice(given)
   }
 
   claim if command.parse(line) returns some(:help) {
@@ -93,8 +113,9 @@ pub fn respond(edit game: Game, line: Str) -> Reply? {
 }
 
 fn obey(edit game: Game, order: Command) -> Reply {
-  // Only a trial that's really walked costs anything.
-  claim if fails or order is not :run(_) { identical(game, old game) }
+  // Only a trial that's really walked costs anything, though a hint is counted.
+  claim if fails or order is not :run(_) | :hint { identical(game, old game) }
+  claim if order is :hint { identical(game.notebook, old game.notebook) }
 
   match order {
     :run(boards) => Reply { text: walk_trial(edit game, boards) }
@@ -116,17 +137,53 @@ fn walk_trial(edit game: Game, run: [Board]) -> Text {
 
 // This takes just the notebook, so a plan can't serve as a free trial.
 fn review_plan(notebook: Notebook, climb: [Board]) -> Text {
+  proved require notebook.treads <= max_treads
+
   stride.check_climb(climb, notebook.treads)
   story.plan(notebook, stride.steps_along(climb))
 }
 
 fn show_route(notebook: Notebook) -> Text {
+  proved require 2 <= notebook.treads <= max_treads
+
+  // The best route is named, and then reviewed just as a plan is.
+  claim last route.best(_) returned best
+    and best.is_best(notebook.ways(), notebook.treads)
+    and last story.plan(notes, steps) returned review
+    and identical(notes, notebook)
+    and steps == stride.steps_along(best.climb)
+    and result == "{story.best_route(best.climb)}\n{review}"
+
+  // Nobody is sent on a gamble if their trials prove a climb silent.
+  claim before story.best_route(named) {
+    every other: List<Board> {
+      if is_climb(other, notebook.treads) and notebook.proves_silent(other) {
+        notebook.proves_silent(named)
+      }
+    }
+  }
+
   climb = route.best(notebook.trellis()).climb
+  prove every other: List<Board> {
+    (count_silent(notebook.ways(), other) == notebook.ways().size) == notebook.proves_silent(other)
+  } by {
+    sure_odds_are_proved(notebook, other)
+  }
+
   "{story.best_route(climb)}\n{story.plan(notebook, stride.steps_along(climb))}"
 }
 
 fn play_night(game: Game, climb: [Board]) -> Text {
+  // The lesson is given this climb's exact odds, the best route and the hints that were counted.
+  claim before story.lesson(odds, best, hints) {
+    odds.part == count_silent(game.notebook.ways(), climb)
+      and odds.whole == game.notebook.ways().size
+      and best.is_best(game.notebook.ways(), game.house.treads)
+      and hints == game.hints
+  }
+
   night = game.climb(climb)
+  proof beams.steps_count_alike(game.notebook.ways(), climb, stride.steps_along(climb), 0)
   ways = game.notebook.trellis()
   lesson = story.lesson(ways.odds(stride.steps_along(climb)), route.best(ways), game.hints)
   "{story.climb(night)}\n\n{chart.beams(night)}\n\n{story.verdict(night)}\n\n{lesson}"

@@ -321,6 +321,8 @@ pub fn lesson(odds: Share, best: Route, hints: Size) -> Text {
 }
 
 fn comparison(odds: Share, best: Route) -> Text {
+  claim (result == "No climb had better odds.") == (best.odds.part <= odds.part)
+
   if best.odds.part <= odds.part { return "No climb had better odds." }
   "The best route had {best.odds.percent()}: {board_names(best.climb)}"
 }
