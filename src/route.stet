@@ -68,10 +68,9 @@ fn search(ways: Trellis) -> List<Board> {
     spec before = pending
     spec earlier_leader = leader
     attempt = pending.pop() else never
-    proof sets_aside(before, pending, attempt, leader, ways)
+    proof sets_aside(before, pending, attempt, leader, most, ways)
 
-    // Millions of climbs may be sure to creak, so those aren't followed even to break a tie.
-    if attempt.ceiling < most or attempt.ceiling == 0 { continue }
+    if attempt.is_hopeless(most, leader.size, ways.treads()) { continue }
 
     if attempt.foot().is_near_landing(ways.treads()) {
       silent = count_silent_paths(attempt.boards, ways)
@@ -126,6 +125,15 @@ fn Attempt.start(board: Board, ways: Trellis, ceilings: Ceilings) -> Attempt {
 }
 
 fn Attempt.foot(self) -> Board { @boards[@boards.size - 1] }
+
+// A great many climbs may tie, so ties aren't followed if they're sure to creak or take more
+// boards.
+fn Attempt.is_hopeless(self, most: Int, leader_boards: Size, treads: Size) -> Bool {
+  proved require @foot().tread <= treads
+
+  highest_reach = @foot().tread + 2 * (leader_boards - @boards.size)
+  @ceiling == 0 or @ceiling < most or (@ceiling == most and highest_reach < treads - 1)
+}
 
 fn Attempt.extend(self, ways: Trellis, ceilings: Ceilings) -> List<Attempt> {
   proved require @is_sound(ways) and cover_from(ceilings, 1, ways)

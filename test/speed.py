@@ -15,6 +15,9 @@ AFTERNOONS = [
     # Every climb from 2R is sure to creak, so they all tie.
     (32479, """4R 2R 3M 2M 3R, 5L 6L 4L 3L 4L, 13L 12L 13M 12R 10R, 11L 12L 13L 14L 15L,
         4M 6M 8M 10M 12M, 4R 6R 8R 10R 12R, 14M 12M 13L 14L 13M, 13M 11M 9M 7M 5M"""),
+    # Tens of thousands of longer climbs tie with the best.
+    (144131, """1R 2R 1R 2M 3M, 11R 10R 11M 10R 9R, 9L 8M 9L 10L 9M, 8R 6R 8R 10R 11M,
+        5M 4M 2M 1L 2M, 6M 8M 9L 8L 6L, 6M 5R 3R 1R 2M, 10M 9M 11M 10L 11M"""),
 ]
 REPLIES = {
     "route": "It's silent in",  # This does all the work of a plan too.

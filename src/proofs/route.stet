@@ -142,15 +142,33 @@ proof fn sets_aside(
   pending: [Attempt],
   attempt: Attempt,
   leader: [Board],
+  most: Size,
   ways: Trellis,
 ) {
   require before == pending + [attempt] and leader.size <= 1 << 48
+  require most == silent_paths(ways, leader)
   require are_sound(before, ways) and leaves_no_rival(before, leader, ways)
   claim attempt.is_sound(ways) and are_sound(pending, ways)
   claim work_left(pending, ways.treads()) < work_left(before, ways.treads())
-  claim if attempt.ceiling < silent_paths(ways, leader) or attempt.ceiling == 0 {
+  claim if attempt.is_hopeless(most, leader.size, ways.treads()) {
     leaves_no_rival(pending, leader, ways)
   }
+
+  prove every climb: List<Board> {
+    if is_climb(climb, ways.treads()) and attempt.boards.is_prefix_of(climb) {
+      ways.treads() - 1 <= attempt.foot().tread + 2 * (climb.size - attempt.boards.size)
+    }
+  } by {
+    rises_two_at_most(climb, attempt.boards.size - 1, ways.treads())
+  }
+}
+
+proof fn rises_two_at_most(climb: [Board], at: Int, treads: Int) {
+  require is_climb(climb, treads) and 0 <= at < climb.size
+  claim treads - 1 <= climb[at].tread + 2 * (climb.size - 1 - at)
+  decreases climb.size - at
+
+  if at + 1 < climb.size { rises_two_at_most(climb, at + 1, treads) }
 }
 
 proof fn follows_up(
