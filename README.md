@@ -24,6 +24,8 @@ to 4L or 4M), or two treads straight (3L to 5L).
 | `try 2M 4M 5L` | walk 2 to 5 boards, from anywhere, up or down, and hear the total |
 | `notes` | see your trials, and each step that they prove safe or creaky |
 | `plan 2M 4M 6M 8M 10M` | check a whole climb against your notes, for free |
+| `route` | find the climb with the best odds, by your notes, for free |
+| `hint` | be told a good trial to walk next. It costs no trial, but the ending counts your hints |
 | `climb 2M 4M 6M 8M 10M` | go up from one of the first two treads to one of the last two. One creak loses |
 | `help`, `quit` | read the rules again, or leave |
 
@@ -43,6 +45,36 @@ A plan is judged as a whole, so your trials can rule it out without showing whic
       Not proved:     2M-4M  4M-6M  6M-8M  8M-10M
     At least one of the unproved steps must creak.
 
+## Odds, routes and hints
+The *ways* are all the ways that the beams could lie and still fit your trials, each counted once. A
+climb's odds are the share of the ways in which it's silent. Odds count ways, and aren't how often
+the game deals each staircase, since it lays the beams around a silent climb.
+
+A plan that's a gamble ends with its odds, and `route` finds the climb with the best. `hint` looks
+at every trial along that route, and suggests the one whose commonest total occurs in the fewest
+ways. With `--seed 7`:
+
+    route
+    Your best route is 2L 4L 6L 8L 10L.
+    Your legs can manage that, but it's a gamble.
+      Not proved:     2L-4L  4L-6L  6L-8L  8L-10L
+    It's silent in 20% of the ways that the beams could lie.
+
+    hint
+    You could try 2L 4L 6L 8L 6L.
+      0 creaks: 30%
+      1 creak: 30%
+      2 creaks: 22%
+      3 creaks: 15%
+      4 creaks: 4%
+
+The night ends with a lesson, so that you can tell bad play from bad luck. If you now
+`climb 1L 3L 5L 7L 9L 11L`:
+
+    By your notes, your climb was silent in 13% of the ways.
+    The best route had 20%: 2L 4L 6L 8L 10L
+    You took 1 hint.
+
 ## What's proved
 The proofs start from the command that your line is read as.
 - Each line that's read is played once, on the one game that the title names.
@@ -57,6 +89,16 @@ The proofs start from the command that your line is read as.
   silent" exactly when it's silent in all of them, "would creak" exactly when it creaks in all of
   them, and is "a gamble" otherwise. The line about its unproved steps is added exactly when it
   would creak and none of its steps is proved creaky.
+- Every share in a plan, a route, a hint or the lesson is an exact count of the ways. It's rounded
+  to the nearest percent, with halves going up, and reads 100% or 0% only when your trials prove it.
+  Just a plan that's a gamble is given odds.
+- The best route would be accepted as a climb. No climb has better odds, or has the same odds and
+  wins the tie. If your trials prove any climb silent, `route` gives you one.
+- A suggested trial is one that you may walk now, and whose total you can't already tell. Of all the
+  trials on the best route's steps, its commonest total occurs in the fewest ways, and it wins any
+  tie. One is suggested exactly when a trial is left and that route isn't sure to be silent.
+- A hint is counted exactly when it's the first to suggest a trial since your last accepted one.
+  The lesson is given that count, your climb's odds and the best route.
 - Every staircase has a silent climb within your stride, and the game accepts it and lets you win.
 - A climb is accepted exactly when it's whole, upward and within your stride, and you're heard
   exactly when it creaks. It's "FLAWLESS" exactly when all of its steps were proved safe. For any
@@ -66,7 +108,8 @@ The proofs start from the command that your line is read as.
 - By day you hear only the totals. As long as two staircases in one house give the same totals, any
   line but an accepted climb gets the same reply on both, even if it's refused. This leaves out how
   long a reply takes, and the seed in the title, with which you can replay the staircase.
-- You get just your house's number of trials, and any line but an accepted trial changes nothing.
+- You get just your house's number of trials, and any line but an accepted trial changes nothing,
+  apart from the count of your hints.
 - Every reply is finished and printed, and the program never panics. This leaves out running out of
   memory, and input or output that breaks.
 
@@ -76,7 +119,12 @@ The proofs start from the command that your line is read as.
   proved that you get your own house's rules, but not what they say about its beams.
 - Laying out the chart in `notes`. The sign for a step is proved, but not where it's put.
 - The list of your trials and their totals, below that chart.
+- Putting shares, routes and hints into sentences, including which totals a hint lists, and which
+  lines the lesson has.
+- That `route` and `hint` answer within two seconds. A script times them after the hardest trials
+  that a search has found.
 - The night's step-by-step story, and the drawing of the beams.
 
 A script plays whole games in each house, to all three endings. It checks the counts, marks, plans
-and verdicts that it reads against each other, and against the beams shown at the end.
+and verdicts that it reads against each other, and against the beams shown at the end. It checks
+each share against its own count of the ways.
