@@ -116,6 +116,14 @@ fn obey(edit game: Game, order: Command) -> Reply {
   // Only a trial that's really walked costs anything, though a hint is counted.
   claim if fails or order is not :run(_) | :hint { identical(game, old game) }
   claim if order is :hint { identical(game.notebook, old game.notebook) }
+  claim if order is :run(run) {
+    succeeds == (is_run(run, (old game).house.treads) and (old game).trials_left() > 0)
+      and if succeeds { game.trials_left() == (old game).trials_left() - 1 }
+  }
+
+  spec is_night = order is :climb(climb) and is_climb(climb, (old game).house.treads)
+  claim (Game.climb returned _) == is_night
+  claim (succeeds and result.ends_game) == (is_night or order is :quit)
 
   match order {
     :run(boards) => Reply { text: walk_trial(edit game, boards) }
