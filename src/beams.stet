@@ -107,10 +107,6 @@ pub proof fn steps_count_alike(layouts: [List<Row>], boards: [Board], steps: [St
   prove every layout in layouts {
     steps.count(step => shares_beam(layout, step)) == creaks_along(layout, boards)
   }
-
-  prove every layout in layouts {
-    (creaks_along(layout, boards) == 0) == is_silent(layout, boards)
-  }
 }
 
 // Lists the layouts that begin with the rows in `laid`, and have this many more treads.

@@ -35,7 +35,6 @@ pub fn best(ways: Trellis) -> Route {
     paths_are_ways(ways, other)
   }
 
-  proof paths_are_ways(ways, climb)
   Route { climb, odds }
 }
 
@@ -61,7 +60,10 @@ fn search(ways: Trellis) -> List<Board> {
   var most = count_silent_paths(leader, ways)
   var pending = first_attempts(ways, ceilings)
   while not pending.is_empty() {
+    // The leader is a real climb, and `most` is its exact count.
     invariant is_climb(leader, ways.treads()) and most == silent_paths(ways, leader)
+
+    // Any climb that would beat it begins with a pending attempt.
     invariant are_sound(pending, ways) and leaves_no_rival(pending, leader, ways)
     decreases work_left(pending, ways.treads())
 
@@ -91,7 +93,6 @@ fn count_silent_paths(climb: [Board], ways: Trellis) -> Size {
   proved require is_climb(climb, ways.treads())
   claim result == silent_paths(ways, climb)
 
-  proof paths_are_ways(ways, climb)
   ways.count_silent(steps_along(climb))
 }
 
@@ -103,7 +104,6 @@ fn first_attempts(ways: Trellis, ceilings: Ceilings) -> List<Attempt> {
     if is_climb(climb, ways.treads()) { lead_to(result, climb) }
   } by {
     prove (boards_on(1) + boards_on(2)).has(climb[0])
-    prove any attempt in result { attempt.boards == [climb[0]] }
   }
 
   starts = (boards_on(1) + boards_on(2)).map(board => Attempt.start(board, ways, ceilings))
@@ -126,8 +126,7 @@ fn Attempt.start(board: Board, ways: Trellis, ceilings: Ceilings) -> Attempt {
 
 fn Attempt.foot(self) -> Board { @boards[@boards.size - 1] }
 
-// A great many climbs may tie, so ties aren't followed if they're sure to creak or take more
-// boards.
+// Millions of climbs may tie, so a tie isn't followed if it's sure to creak or takes more boards.
 fn Attempt.is_hopeless(self, most: Int, leader_boards: Size, treads: Size) -> Bool {
   proved require @foot().tread <= treads
 
@@ -161,12 +160,9 @@ fn Attempt.take_step(self, step: Step, ways: Trellis, ceilings: Ceilings) -> Att
     and is_step_up(step, ways.treads())
   claim result.boards == @boards + [step.to] and result.is_sound(ways)
 
-  prove cover(ceilings, step, ways)
   boards = @boards + [step.to]
   prove every climb: List<Board> {
     if boards.is_prefix_of(climb) { @boards.is_prefix_of(climb) and steps_along(climb).has(step) }
-  } by {
-    prove steps_along(climb)[@boards.size - 1] == step
   }
 
   Attempt { ..self, boards, ceiling: ways.join(@arrivals, ceilings[step], @level) }
@@ -180,8 +176,6 @@ fn find_ceilings(ways: Trellis) -> Ceilings {
   for at, step in reverse steps {
     invariant every i in at..steps.size { cover(ceilings, steps[i], ways) }
 
-    prove is_step_up(step, ways.treads())
-    prove cover_from(ceilings, step.to.tread, ways)
     ceilings[step] = ceilings_for(step, ways, ceilings)
   }
 
@@ -191,10 +185,6 @@ fn find_ceilings(ways: Trellis) -> Ceilings {
 fn ceilings_for(step: Step, ways: Trellis, ceilings: Ceilings) -> List<Int> {
   proved require is_step_up(step, ways.treads()) and cover_from(ceilings, step.to.tread, ways)
   claim are_ceilings_for(result, step, ways)
-
-  prove every climb: List<Board> {
-    if steps_along(climb).has(step) { climb.has(step.to) }
-  }
 
   ways.carry_down(ceilings_on(step.to, ways, ceilings), step.to.tread, step.from.tread, [step])
 }

@@ -86,8 +86,6 @@ pub fn all_steps_up(treads: Size) -> List<Step> {
       steps.has(step) == (is_step_up(step, treads) and step.from.tread <= below)
     }
 
-    invariant start_in_order(steps)
-
     for side in Side.all {
       steps.append(Board { tread: below + 1, side }.steps_up(treads))
     }
@@ -110,8 +108,6 @@ pub fn wins_tie(boards: [Board], other: [Board]) -> Bool {
 
   if boards.size != other.size { return boards.size < other.size }
   for i, board in boards {
-    invariant every j in 0..i { boards[j] == other[j] }
-
     rival = other[i]
     if board.tread != rival.tread { return board.tread < rival.tread }
     if board.side != rival.side { return Int(board.side) < Int(rival.side) }

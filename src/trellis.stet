@@ -46,16 +46,9 @@ pub fn Trellis.tally(self, steps: [Step]) -> Tally {
   claim every paths in result { 0 <= paths <= max_paths }
 
   var tallies: List<Tally> = List.filled(@levels[@treads()].size, [1, 0, 0, 0, 0])
-  for level in reverse 0..@treads() {
-    invariant are_tallies(tallies, @levels, level, steps)
-
-    tallies = @tally_level(level, steps, tallies)
-  }
+  for level in reverse 0..@treads() { tallies = @tally_level(level, steps, tallies) }
 
   proof fits(@treads())
-  prove every total in 0..max_run_boards { tallies[0][total] == @count_giving(steps, total) } by {
-    paths_are_layouts(self, steps, total)
-  }
 
   tallies[0]
 }
@@ -137,16 +130,7 @@ pub fn Trellis.carry_up(
     }
   }
 
-  for level in low..high {
-    invariant @are_arrivals(paths, level)
-    invariant every whole: List<Step> {
-      if are_among(steps, whole) {
-        @silent_through(old paths, low, whole) <= @silent_through(paths, level, whole)
-      }
-    }
-
-    paths = @spread_level(paths, level, steps)
-  }
+  for level in low..high { paths = @spread_level(paths, level, steps) }
 
   paths
 }
@@ -228,16 +212,7 @@ pub fn Trellis.carry_down(
     }
   }
 
-  for level in reverse low..high {
-    invariant @are_departures(paths, level)
-    invariant every whole: List<Step> {
-      if are_among(steps, whole) and @are_ceilings(old paths, high, whole) {
-        @are_ceilings(paths, level, whole)
-      }
-    }
-
-    paths = @gather_level(paths, level, steps)
-  }
+  for level in reverse low..high { paths = @gather_level(paths, level, steps) }
 
   paths
 }

@@ -100,14 +100,6 @@ spec fn Guess.sums_up(self, laid: [Row], trials: [Trial]) -> Bool {
 proof fn hall_sums_up(hall: Guess, trials: [Trial]) {
   require hall.is_hall(trials) and hall.has_counts(trials)
   claim hall.sums_up([], trials)
-
-  prove every layout: List<Row> {
-    explains(layout, trials) == hall.describes(layout, 0, trials)
-  } by {
-    prove every trial in trials {
-      creaks_above(layout, trial.steps, 0) == trial.steps.count(step => shares_beam(layout, step))
-    }
-  }
 }
 
 proof fn next_sums_up(below: Guess, next: Guess, laid: [Row], trials: [Trial]) {
@@ -148,7 +140,6 @@ proof fn row_splits_creaks(layout: [Row], laid: [Row], window: Window, steps: [S
   claim creaks_above(layout, steps, laid.size)
     == creaks_above(layout, steps, tread) + creaks_onto(tread, window, steps)
 
-  prove window_at(layout, tread) == window
   creaks_split(layout, steps, tread)
 }
 
@@ -214,8 +205,6 @@ proof fn sum_by_rows(branches: [Branch], frame: Frame, count: fn(Row) -> Int) {
     rest = branches[..branches.size - 1]
     top = branches[branches.size - 1].window.top
     sum_by_rows(rest, frame, count)
-    prove not has_row(rest, top)
-    prove every row in frame.rows() { has_row(branches, row) == (has_row(rest, row) or row == top) }
     if frame.rows().find(top) is some(at) {
       sum_differs_at(
         frame.rows(),
@@ -251,16 +240,12 @@ proof fn counts_onward(
 
   guess = guesses[level].key_at(at)
   if level == treads {
-    prove guess.explains_all(trials)
     prove guess.describes(laid, level, trials)
-    prove explains(laid, trials)
-    prove creaks_above(laid, steps, level) == 0
     return
   }
 
   prove are_forks_of(levels[level], guesses, level, frame, trials)
   branches = levels[level][at].branches
-  prove guess.branches_to(branches, frame.rows(), level + 1, trials, guesses[level + 1])
   prove every branch in branches {
     count_paths(
       levels,

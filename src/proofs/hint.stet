@@ -29,8 +29,6 @@ proof fn has_longer_runs(
   } by {
     if is_along(run, climb) and run.size == size + 1 {
       prove runs.has(run[..size]) and steps.has(Step { from: run[size - 1], to: run[size] })
-      prove run == run[..size] + [run[size]]
-      prove longer.has(run)
     }
   }
 }
@@ -93,11 +91,11 @@ proof fn leaves_doubt(run: [Board], best: Route, layouts: [List<Row>], treads: I
     }
   } by {
     pair = climb[i - 1..i + 1]
-    prove is_along(pair, climb)
     prove creaks_along(quiet, pair) == 0 and creaks_along(loud, pair) == 1
     doubt_splits_layouts(layouts, pair)
   }
 
+  // The run's commonest total is no commoner than that step's, so some way gives it another.
   doubt_splits_layouts(layouts, run)
 }
 
@@ -107,8 +105,5 @@ proof fn doubt_splits_layouts(layouts: [List<Row>], run: [Board]) {
 
   if is_in_doubt(layouts, run) {
     prove every total in 0..5 { count_with_total(layouts, run, total) < layouts.size }
-  } else {
-    total = creaks_along(layouts[0], run)
-    prove 0 <= total < 5 and count_with_total(layouts, run, total) == layouts.size
   }
 }

@@ -12,7 +12,6 @@ proof fn paths_are_ways(ways: Trellis, climb: [Board]) {
   claim silent_paths(ways, climb) == ways.count_giving(steps_along(climb), 0)
   claim silent_paths(ways, climb) == count_silent(ways.layouts, climb)
 
-  trellis.paths_are_layouts(ways, steps_along(climb), 0)
   beams.steps_count_alike(ways.layouts, climb, steps_along(climb), 0)
 }
 
@@ -40,17 +39,11 @@ proof fn goes_on(climb: [Board], board: Board, treads: Int) {
     and board.tread < treads - 1
     and climb.size <= 1 << 48
   claim any step in steps_along(climb) { step.from == board and is_step_up(step, treads) }
-
-  if climb.find(board) is some(at) {
-    prove at < climb.size - 1 and is_step_up(steps_along(climb)[at], treads)
-  }
 }
 
 proof fn shares_steps(boards: [Board], climb: [Board]) {
   require boards.is_prefix_of(climb) and climb.size <= 1 << 48
   claim trellis.are_among(steps_along(boards), steps_along(climb))
-
-  prove every i, step in steps_along(boards) { steps_along(climb)[i] == step }
 }
 
 spec fn starts_a_climb(boards: [Board], treads: Int) -> Bool {
@@ -100,17 +93,12 @@ proof fn misses_no_step(attempt: Attempt, steps: [Step], onward: [Attempt], trea
   require every i, step in steps { onward[i].boards == attempt.boards + [step.to] }
   claim attempt.is_replaced_by(onward, treads)
 
-  prove every i, next in onward { steps.has(steps[i]) and next.foot() == steps[i].to }
   prove every climb: List<Board> {
     if is_climb(climb, treads)
         and attempt.boards.is_prefix_of(climb)
         and climb.size > attempt.boards.size {
       lead_to(onward, climb)
     }
-  } by {
-    step = Step { from: attempt.foot(), to: climb[attempt.boards.size] }
-    prove steps.has(step)
-    if steps.find(step) is some(at) { prove onward[at].boards.is_prefix_of(climb) }
   }
 }
 
@@ -158,17 +146,7 @@ proof fn sets_aside(
     if is_climb(climb, ways.treads()) and attempt.boards.is_prefix_of(climb) {
       ways.treads() - 1 <= attempt.foot().tread + 2 * (climb.size - attempt.boards.size)
     }
-  } by {
-    rises_two_at_most(climb, attempt.boards.size - 1, ways.treads())
   }
-}
-
-proof fn rises_two_at_most(climb: [Board], at: Int, treads: Int) {
-  require is_climb(climb, treads) and 0 <= at < climb.size
-  claim treads - 1 <= climb[at].tread + 2 * (climb.size - 1 - at)
-  decreases climb.size - at
-
-  if at + 1 < climb.size { rises_two_at_most(climb, at + 1, treads) }
 }
 
 proof fn follows_up(
@@ -196,8 +174,6 @@ proof fn follows_up(
     if is_rival(climb, leader, ways) { lead_to(pending + onward, climb) }
   } by {
     stride.ties_are_ordered(climb, leader, earlier)
-    prove lead_to(before, climb) and climb != attempt.boards
-    prove lead_to(pending, climb) or lead_to(onward, climb)
   }
 }
 

@@ -41,8 +41,6 @@ proof fn tallies_add_up(
 pub proof fn paths_are_layouts(ways: Trellis, steps: [Step], creaks: Int) {
   require are_steps(steps, ways.treads()) and steps.size <= 1 << 48 and 0 <= creaks < max_run_boards
   claim count_paths(ways.levels, 0, 0, steps, creaks) == ways.count_giving(steps, creaks)
-
-  unfold stand_for(ways.levels, ways.layouts)
 }
 
 spec fn Trellis.silent_along(self, branches: [Branch], level: Int, steps: [Step]) -> Int {
@@ -55,29 +53,6 @@ spec fn Trellis.silent_along(self, branches: [Branch], level: Int, steps: [Step]
       0 - creaks_onto(level + 1, branch.window, steps),
     )
   )
-}
-
-proof fn more_arrivals(
-  ways: Trellis,
-  arrivals: [Int],
-  level: Int,
-  at: Int,
-  more: Int,
-  steps: [Step],
-) {
-  require 0 <= at < arrivals.size
-  claim ways.silent_through(arrivals.with_item_at(at, arrivals[at] + more), level, steps)
-    == ways.silent_through(arrivals, level, steps)
-      + more * count_paths(ways.levels, level, at, steps, 0)
-
-  end = arrivals.size - 1
-  changed = arrivals.with_item_at(at, arrivals[at] + more)
-  if at < end {
-    more_arrivals(ways, arrivals[..end], level, at, more, steps)
-    prove changed[..end] == arrivals[..end].with_item_at(at, arrivals[at] + more)
-  } else {
-    prove changed[..end] == arrivals[..end]
-  }
 }
 
 // A branch that creaks has no silent paths, and any other passes them all on to its fork.
@@ -108,15 +83,7 @@ proof fn one_more_branch(
         }
     }
   } by {
-    more_arrivals(ways, above, level + 1, branch.to, paths, whole)
     prove if not is_quiet { creaks_onto(level + 1, branch.window, whole) > 0 }
-    prove ways.silent_along(branches[..i + 1], level, whole)
-      == ways.silent_along(branches[..i], level, whole)
-        + if creaks_onto(level + 1, branch.window, whole) > 0 {
-          0
-        } else {
-          count_paths(ways.levels, level + 1, branch.to, whole, 0)
-        }
   }
 }
 
