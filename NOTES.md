@@ -22,11 +22,21 @@ None.
 12. My legs can manage the best route, and no climb has better odds. So if my trials prove any climb
     silent, `route` gives me one.
 13. A suggested trial is one that I may walk now, and whose total I can't already tell.
+14. With `--beams`, the beams that I study by day and see at night are exactly those that were
+    given, board for board.
+15. Without `--beams`, a house and a seed give the game that they always have.
 
 ## Other rules
 - The player is told how many beams there are, that each board rests on one of them, and that every
   beam passes under every tread.
-- The title shows the seed, so that a staircase can be passed on or played again.
+- The title shows the seed, so that a staircase can be passed on or played again. With `--beams`, it
+  says "laid by hand" instead.
+- `--beams` has a group of three letters for each of the house's treads, from the bottom up, with
+  just a comma between groups. Anything else is a wrong option, and so is giving `--seed` too. The
+  error names the first group that's wrong, or else says how many there should be.
+- Each group has to use all of the house's beams, so `AAA`, or `ABA` in the cottage, is a wrong
+  option. The player is told that every beam passes under every tread, and the notebook's marks
+  would be false without that (rule 3). Beams that are laid this way always leave a silent climb.
 - The hall and the landing are solid, so stepping off one or onto the other never creaks. Nor does
   getting to the first board of a trial.
 - Both feet are never on one tread, and either foot may use any side.
@@ -51,7 +61,8 @@ None.
 - A silent climb always exists, but the trials may run out before one is proved. The player may
   climb at any time, on steps that are proved or not. The ending says how many were left to luck.
 - A climb is played to the top even after a creak. Then the beams are shown, with a silent climb if
-  the player was heard.
+  the player was heard. On a dealt staircase, that's the climb that the beams were laid around. On
+  one laid by hand, it's the silent climb with the fewest boards, with ties broken as for routes.
 - Commands and boards may be in either case, with spaces, commas or hyphens between them. Each
   command but `climb` and `hint` can be cut to its first letter. A blank line repeats the prompt.
 - A line's length has no limit. A line of boards takes about 12 times its size in memory, and one
