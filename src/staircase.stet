@@ -1,7 +1,9 @@
 // The real staircase, with its hidden beams. Once it's built, nothing can change it.
 import random
 import ./beams { Beam, Frame, Row, beam_at, creaks_along, is_layout, is_silent, shares_beam }
-import ./stride { Board, Side, Step, is_climb }
+import ./route
+import ./stride { Board, Side, Step, comes_first, is_climb }
+import ./trellis { Trellis, max_treads }
 
 pub type Staircase { pub readonly layout: List<Row>, pub readonly way_up: List<Board> }
   // Every staircase has a silent climb that the teenager's legs can manage.
@@ -26,6 +28,21 @@ pub fn Staircase.build(frame: Frame, treads: Size, seed: u64) -> Staircase {
   }
 
   Staircase { layout, way_up }
+}
+
+// Its way up is the best route for someone who knows just how the beams lie.
+pub fn Staircase.lay(frame: Frame, layout: [Row]) -> Staircase {
+  proved require 2 <= layout.size <= max_treads and is_layout(layout, frame, layout.size)
+  claim result.layout == layout
+
+  // No silent climb has fewer boards, or has as many and wins the tie.
+  claim every other: List<Board> {
+    if is_climb(other, layout.size) and is_silent(layout, other) {
+      not comes_first(other, result.way_up)
+    }
+  }
+
+  Staircase { layout, way_up: route.best(Trellis.of_layout(layout)).climb }
 }
 
 fn pick_climb(treads: Size, edit rng: random.Rng) -> List<Board> {

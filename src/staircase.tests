@@ -1,4 +1,5 @@
 import ./helpers
+import ./model { all_layouts, climbs_from, model_total, tie_key }
 
 fn creaks_of(run: Str) -> Int {
   stairs = Staircase { layout: helpers.layout("AAB BAB ABB"), way_up: helpers.boards("1L 2L") }
@@ -26,4 +27,21 @@ test "different seeds give different staircases" {
   frame = each(Frame.all)
   layouts = List.filled_by(100, seed => Staircase.build(frame, 12, u64(seed)).layout)
   expect Set.of(layouts).size == 100
+}
+
+test "any beams laid by hand have a way up, which is the first of all their silent climbs" {
+  (frame, beam_count) = each((Frame.two_beams, 2), (Frame.three_beams, 3))
+  climbs = helpers.boards("1L 1M 1R 2L 2M 2R").flat_map(first => climbs_from([first]))
+  in_order = climbs.sorted_by(climb => tie_key(climb))
+  for numbers in all_layouts(beam_count) {
+    layout = numbers.chunks(3)
+      .map(row => Row { left: Beam.all[row[0]], middle: Beam.all[row[1]], right: Beam.all[row[2]] })
+    expect Staircase.lay(frame, layout).way_up
+      == in_order.first_where(climb => model_total(numbers, stride.steps_along(climb)) == 0)
+  }
+}
+
+test "the way up zigzags if every straight step creaks" {
+  stairs = Staircase.lay(:three_beams, helpers.layout("ABC ".repeat(11)))
+  expect stairs.way_up == helpers.boards("2L 3M 4L 5M 6L 7M 8L 9M 10L")
 }

@@ -3,7 +3,7 @@
 // A trellis has a level of forks for the hall, and another for each tread. Each branch lays the
 // next tread's row, and leads to a fork on the next level. So a path from the hall to the top level
 // is a layout, and layouts that can go on in the same ways share a fork.
-import ./beams { Row, count_giving }
+import ./beams { Row, count_giving, no_row }
 import ./deduction { Window }
 import ./share { Share }
 import ./stride { Step, are_steps, max_run_boards }
@@ -28,6 +28,21 @@ pub fn Trellis.new(take levels: List<List<Fork>>, layouts: ProofOnly<List<List<R
   proved require are_joined(levels) and stand_for(levels, layouts)
 
   Trellis { levels, layouts }
+}
+
+// Returns a trellis whose only path is this layout.
+pub fn Trellis.of_layout(layout: [Row]) -> Trellis {
+  proved require layout.size <= max_treads
+  claim result.layouts == [layout] and result.treads() == layout.size
+
+  rows = [no_row, no_row] + layout
+  var levels: List<List<Fork>> = List.filled_by(layout.size, i => {
+    window = Window { two_below: rows[i], one_below: rows[i + 1], top: rows[i + 2] }
+    [Fork { branches: [Branch { window, to: 0 }] }]
+  })
+
+  levels.push([Fork { branches: [] }])
+  Trellis(levels, proof_only([layout]))
 }
 
 pub fn Trellis.treads(self) -> Size { @levels.size - 1 }
