@@ -1,5 +1,5 @@
 // One afternoon of trials on one staircase, and the night's climb.
-import ./beams { Frame, creaks_along, is_silent }
+import ./beams { Frame, Row, creaks_along, is_layout, is_silent }
 import ./deduction { Trial }
 import ./hint { Hint }
 import ./notebook { Notebook }
@@ -13,6 +13,16 @@ pub table House | frame: Frame | treads: Size | trials: Size {
   cottage       | :three_beams | 11           | 5
   townhouse     | :two_beams   | 11           | 6
   manor         | :two_beams   | 15           | 8
+}
+
+// Where a game's staircase comes from.
+pub type Origin = dealt(seed: u64) | by_hand(layout: List<Row>)
+
+pub spec fn Origin.fits(self, house: House) -> Bool {
+  match self {
+    :dealt(_) => true
+    :by_hand(layout) => is_layout(layout, house.frame, house.treads)
+  }
 }
 
 // It can't be copied, so no trial can be walked on a spare one or taken back.
@@ -37,16 +47,21 @@ pub unique type Game {
 
 pub data OutOfTrials {}
 
-pub fn Game.new(house: House, seed: u64) -> Game {
+pub fn Game.new(house: House, origin: Origin) -> Game {
+  proved require origin.fits(house)
   claim terminates
   claim result.house == house and result.trials_left() == house.trials
   claim result.hints == 0 and not result.has_hint
-
-  Game {
-    house,
-    notebook: Notebook(house.frame, house.treads),
-    stairs: Staircase.build(house.frame, house.treads, seed),
+  claim if origin is :by_hand(layout) {
+    result.stairs.layout == layout and result.stairs.has_shortest_way_up()
   }
+
+  stairs = match origin {
+    :dealt(seed) => Staircase.build(house.frame, house.treads, seed)
+    :by_hand(layout) => Staircase.lay(house.frame, layout)
+  }
+
+  Game { house, notebook: Notebook(house.frame, house.treads), stairs }
 }
 
 pub fn Game.trials_left(self) -> Int { @house.trials - @notebook.trials.size }

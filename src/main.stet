@@ -3,7 +3,7 @@ must not panic
 
 import cli
 import io
-import ./game { Game, House }
+import ./game { Game, House, Origin }
 import ./secrecy  // Nothing calls it, but this has it proved with the program.
 import ./session
 import ./staircase { Staircase }
@@ -24,14 +24,17 @@ Options is cli.Cli { house as "--house" }
 
 // There's one staircase and one climb. Once that has uncovered the beams, no line is answered.
 claim never uses Staircase.build except [Game.new]
+claim never uses Staircase.lay except [Game.new]
 claim before Game.new(_, _) { not Game.new called }
 claim before Game.climb(_, _) { not Game.climb returned _ }
 claim before session.respond(_, _) { not Game.climb returned _ }
 
-fn play(house: House, seed: u64) {
+fn play(house: House, origin: Origin) {
+  proved require origin.fits(house)
+
   // The game is the one that the title names, and that the rules describe.
-  claim before Game.new(built, built_from) { built == house and built_from == seed }
-  claim before story.opening(named, shown_seed) { named == house and shown_seed == seed }
+  claim before Game.new(built, built_from) { built == house and built_from == origin }
+  claim before story.opening(named, shown) { named == house and shown == origin }
   claim before story.rules(described) { described == house }
 
   // Each line that's read is answered once, as it was typed.
@@ -68,8 +71,8 @@ fn play(house: House, seed: u64) {
   claim never uses Stderr
   claim never uses Log
 
-  var game = Game(house, seed), input = io.stdin()
-  Console.print("{story.opening(house, seed)}\n\n{story.rules(house)}")
+  var game = Game(house, origin), input = io.stdin()
+  Console.print("{story.opening(house, origin)}\n\n{story.rules(house)}")
   loop {
     invariant not Game.climb returned _  // It's still the afternoon.
     invariant io.Reader.read_line.calls.size == session.respond.calls.size
@@ -89,7 +92,7 @@ fn play(house: House, seed: u64) {
 fn main() -> u8 {
   options = cli.read<Options>(program) catch e { return cli.report(e) }
   seed = options.seed else u64(Random.below(random_seeds))
-  play(options.house, seed) catch e {
+  play(options.house, :dealt(seed)) catch e {
     io.print_error("{program}: {e.unquoted()}")
     return 2
   }

@@ -1,8 +1,10 @@
 // By day the player hears only the totals. The game never calls these functions. Each plays two
 // games side by side, and is proved to return true.
+import ./beams { Row }
 import ./command { Command }
-import ./game { Game, House }
+import ./game { Game, House, Origin }
 import ./session
+import ./story
 import ./stride { is_climb, is_run }
 
 // The two games differ in nothing but their staircases.
@@ -21,11 +23,19 @@ spec fn may_tell_apart(order: Command?, one: Game, other: Game) -> Bool {
   }
 }
 
-pub fn start_alike(house: House, seed: u64, other_seed: u64) -> ProofOnly<Bool> {
+// The opening says nothing of beams that were laid by hand.
+pub fn open_alike(house: House, layout: [Row], other: [Row]) -> Bool {
   claim result
 
-  one = Game(house, seed)
-  other = Game(house, other_seed)
+  story.opening(house, :by_hand(layout)) == story.opening(house, :by_hand(other))
+}
+
+pub fn start_alike(house: House, origin: Origin, other_origin: Origin) -> ProofOnly<Bool> {
+  proved require origin.fits(house) and other_origin.fits(house)
+  claim result
+
+  one = Game(house, origin)
+  other = Game(house, other_origin)
   proof_only(look_alike(one, other))
 }
 

@@ -5,7 +5,7 @@ import ./staircase { Staircase }
 test "two staircases that give the same totals get the same replies until the climb" {
   house = each(House.all)
   seed = u64(each(0..5))
-  var one = Game(house, seed), other = Game(house, seed + 1), rng = random.new(seed)
+  var one = Game(house, :dealt(seed)), other = Game(house, :dealt(seed + 1)), rng = random.new(seed)
   stairs = Staircase.build(house.frame, house.treads, seed)
   other_stairs = Staircase.build(house.frame, house.treads, seed + 1)
   way_up = stairs.way_up.map(board => "{board}").join(" ")

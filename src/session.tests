@@ -2,7 +2,7 @@ import ./game { House }
 
 // Plays these lines in one game, and returns the last reply.
 fn reply_to(lines: [Str], house: House = :cottage, seed: u64 = 7) -> Reply {
-  var game = Game(house, seed), reply: Reply? = none
+  var game = Game(house, :dealt(seed)), reply: Reply? = none
   for line in lines { reply = respond(edit game, line) }
   reply else panic("no reply")
 }
@@ -21,7 +21,7 @@ test "a line that's refused says why, and costs nothing" {
     ("hint 2L", "\"hint\" goes on a line by itself."),
     ("fly", "\"fly\" isn't a command. Type help to see them."),
   )
-  var game = Game(:cottage, 7)
+  var game = Game(:cottage, :dealt(7))
   expect respond(edit game, line) == Reply { text }
   expect game.trials_left() == 5
 }
@@ -32,7 +32,7 @@ test "there's no trial after the last one" {
 }
 
 test "whatever is typed, the reply is safe to print" (typed: Text, boards: List<Board>) {
-  var game = Game(:cottage, 7)
+  var game = Game(:cottage, :dealt(7))
   names = boards.map(board => "{board}").join(" ")
   for line in [typed, "try {typed}", "try {names}", "\u{1b}[2J{typed}"] {
     reply = respond(edit game, line) else continue
@@ -148,7 +148,7 @@ test "silent trials can prove that a plan would creak on steps that were never w
 }
 
 test "two trials together can prove that a plan would creak, and the notes don't change" {
-  var game = Game(:cottage, 16)
+  var game = Game(:cottage, :dealt(16))
   plan = "plan 2L 4L 5L 6M 8M 10M"
   _ = respond(edit game, "try 6R 5M 4M 5L")
   expect respond(edit game, plan)?.text == """
@@ -215,7 +215,7 @@ test "the best route is named, and then reviewed as a plan" {
     (House.townhouse, 26, "4M 5M 4L 6L 8L\n5M 6L 5M 4L 2L", "2R 4R 5M 6L 8L 10L", "in 11%"),
     (House.cottage, 7, "2L 4L 6L 8L 6L\n8L 10L", "2L 4L 6L 8L 10L", "sure to be silent"),
   )
-  var game = Game(house, u64(seed))
+  var game = Game(house, :dealt(u64(seed)))
   for run in runs.lines() { _ = respond(edit game, "try {run}") }
 
   review = respond(edit game, "plan {climb}") else panic("no reply")
@@ -225,7 +225,7 @@ test "the best route is named, and then reviewed as a plan" {
 }
 
 test "a hint suggests a trial with the share of each total, and doesn't walk it" {
-  var game = Game(:cottage, 7)
+  var game = Game(:cottage, :dealt(7))
   expect respond(edit game, "hint") == Reply {
     text: """
       You could try 2L 4L 6L 8L 6L.
@@ -259,7 +259,7 @@ fn follow_hints(edit game: Game, runs: [Str]) {
 }
 
 test "hints can lead to a proved climb" {
-  var game = Game(:manor, 6)
+  var game = Game(:manor, :dealt(6))
   follow_hints(edit game, ["2L 4L 6L 4L", "6L 8L 10L 8L", "10L 12L 14L 12L", "2L 3L 4L 6L 7L"])
   expect respond(edit game, "route")?.text == """
     Your best route is 2L 3L 4L 6L 7L 8L 10L 12L 14L.
@@ -272,7 +272,7 @@ test "hints can lead to a proved climb" {
 }
 
 test "hints follow the best route as it changes, until the trials run out" {
-  var game = Game(:townhouse, 8)
+  var game = Game(:townhouse, :dealt(8))
   follow_hints(edit game, [
     "2L 4L 6L 4L", "6L 8L 10L 8L", "6L 7L", "6L 7M", "6M 5L 6M 7L 8M", "6M 7M 8R 10R",
   ])

@@ -33,16 +33,18 @@ pub fn Staircase.build(frame: Frame, treads: Size, seed: u64) -> Staircase {
 // Its way up is the best route for someone who knows just how the beams lie.
 pub fn Staircase.lay(frame: Frame, layout: [Row]) -> Staircase {
   proved require 2 <= layout.size <= max_treads and is_layout(layout, frame, layout.size)
-  claim result.layout == layout
-
-  // No silent climb has fewer boards, or has as many and wins the tie.
-  claim every other: List<Board> {
-    if is_climb(other, layout.size) and is_silent(layout, other) {
-      not comes_first(other, result.way_up)
-    }
-  }
+  claim result.layout == layout and result.has_shortest_way_up()
 
   Staircase { layout, way_up: route.best(Trellis.of_layout(layout)).climb }
+}
+
+// No silent climb has fewer boards, or has as many and wins the tie.
+pub spec fn Staircase.has_shortest_way_up(self) -> Bool {
+  every other: List<Board> {
+    if is_climb(other, @layout.size) and is_silent(@layout, other) {
+      not comes_first(other, @way_up)
+    }
+  }
 }
 
 fn pick_climb(treads: Size, edit rng: random.Rng) -> List<Board> {

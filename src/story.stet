@@ -2,7 +2,7 @@
 import printf
 import ./beams { Frame, Row, count_giving, shares_beam }
 import ./command { Unreadable }
-import ./game { House, Night }
+import ./game { House, Night, Origin }
 import ./hint { Hint }
 import ./notebook { Mark, Notebook }
 import ./route { Route }
@@ -20,9 +20,14 @@ table tread_rule(frame: Frame) -> Str {
   :three_beams => "All pass under every tread, so no two boards of a tread share one."
 }
 
-pub fn opening(house: House, seed: u64) -> Text {
+pub fn opening(house: House, origin: Origin) -> Text {
+  source: Text = match origin {
+    :dealt(seed) => "seed {seed}"
+    :by_hand(_) => "laid by hand"
+  }
+
   """
-    THE CREAKY STAIRS ({house.name}, seed {seed})
+    THE CREAKY STAIRS ({house.name}, {source})
 
     You'll be home late tonight, and your parents sleep at the top of the stairs.
     They're out for the afternoon, which gives you time for {house.trials} trials.
