@@ -3,6 +3,8 @@ must not panic
 
 import cli
 import io
+import system
+import ./design
 import ./game { Game, House, Origin }
 import ./secrecy  // Nothing calls it, but this has it proved with the program.
 import ./session
@@ -18,9 +20,11 @@ const random_seeds = 1_000_000
 data Options {
   house: House = :cottage,  // where you live, from easiest to hardest
   seed: u64?,               // the same seed and house give the same staircase
-}
+  // lay the beams by hand: three letters for each tread, from 1 up, as in ABC,BCA,...
+  beams: Text?,
+} where seed is none or beams is none, "--beams can't be used with --seed"
 
-Options is cli.Cli { house as "--house" }
+Options is cli.Cli { house as "--house", beams as "--beams GROUPS" }
 
 // There's one staircase and one climb. Once that has uncovered the beams, no line is answered.
 claim never uses Staircase.build except [Game.new]
@@ -89,10 +93,31 @@ fn play(house: House, origin: Origin) {
   }
 }
 
+fn Options.origin(self) -> Origin {
+  claim if succeeds { result.fits(@house) }
+  claim if @beams is some(text) {
+    if succeeds { result is :by_hand(layout) and design.spells(text, layout) }
+  } else {
+    succeeds and result is :dealt(seed) and (@seed is none or @seed == seed)
+  }
+
+  text = @beams else return :dealt(@seed else u64(Random.below(random_seeds)))
+  :by_hand(design.parse(text, @house.frame, @house.treads))
+}
+
 fn main() -> u8 {
+  // The game is played on the staircase that the options ask for.
+  claim before play(house, played) {
+    last Options.origin(asked) returned chosen and house == asked.house and played == chosen
+  }
+
   options = cli.read<Options>(program) catch e { return cli.report(e) }
-  seed = options.seed else u64(Random.below(random_seeds))
-  play(options.house, :dealt(seed)) catch e {
+  origin = options.origin() catch flaw {
+    message = system.unquoted_line(story.flaw(flaw, options.house))
+    return cli.report(cli.invalid(program, message))
+  }
+
+  play(options.house, origin) catch e {
     io.print_error("{program}: {e.unquoted()}")
     return 2
   }

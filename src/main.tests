@@ -97,3 +97,42 @@ test "the prompt counts the trials down, and a blank or refused line repeats it"
     ]
   })
 }
+
+const cottage_beams = "ABC,BCA,CAB,BAC,ACB,CBA,BCA,ABC,CAB,ACB,BAC"
+const townhouse_beams = "ABA,AAB,BAB,ABB,BBA,ABA,BAA,ABB,BAB,AAB,BBA"
+
+test "beams laid by hand change just the title of the opening" with scenarios {
+  (house, beams) = each(("cottage", cottage_beams), ("townhouse", townhouse_beams))
+  with_program(() => {
+    dealt = run_command("--house {house} --seed 7")
+    laid = run_command("--beams {beams} --house {house}")
+    expect laid.exit_code == 0 and laid.stdout == dealt.stdout.replace("seed 7", "laid by hand")
+  })
+}
+
+test "beams that can't be used are a wrong option, and one line says why" with scenarios {
+  (arguments, message) = each(
+    (
+      "--house manor --beams {townhouse_beams}",
+      "--beams needs a group for each of the manor's 15 treads, but has 11",
+    ),
+    (
+      "--house townhouse --beams ABA,AAB,BAB,ABB,BBA,ABA,BAA,ABB,BAB,AAB,ABC",
+      "group 11 of --beams can only use A and B in the townhouse",
+    ),
+    (
+      "--house townhouse --beams AB,AAAB,BAB,ABB,BBA,ABA,BAA,ABB,BAB,AAB,BBA",
+      "group 1 of --beams has to be three letters, with just a comma between groups",
+    ),
+    (
+      "--beams {townhouse_beams}",
+      "group 1 of --beams has to use each of A, B and C, since every beam passes under every tread",
+    ),
+    ("--seed 7 --beams {cottage_beams}", "--beams can't be used with --seed"),
+  )
+  with_program(() => {
+    result = run_command(arguments, input: "quit\n")
+    expect result.exit_code == 2 and result.stdout == ""
+    expect result.stderr == "creaky-stairs: {message} (see --help)\n"
+  })
+}

@@ -3,6 +3,7 @@
 set -e
 
 "$PROGRAM" --help | grep -q -- --house
+"$PROGRAM" --help | grep -q -- --beams
 
 # Bytes that aren't UTF-8, a line of a million boards, CR LF, and no newline at the end.
 {
