@@ -29,6 +29,21 @@ test "different seeds give different staircases" {
   expect Set.of(layouts).size == 100
 }
 
+test "a seed still deals the same beams and the same way up" {
+  (frame, rows, way_up) = each(
+    (Frame.three_beams, "ABC ABC BAC BCA BCA ABC CBA BAC BAC ABC ACB", "2L 4L 6L 8L 10L"),
+    (Frame.two_beams, "AAB AAB ABB BAB BAA AAB BBA BAA ABB AAB ABA", "2L 4L 6L 8L 10L"),
+    (
+      Frame.two_beams,
+      "BAA BAB BBA AAB ABB BAA ABA ABA AAB BAA ABA BAA AAB BBA BAB",
+      "2L 4L 6L 8L 10L 11L 12L 13M 14L",
+    ),
+  )
+  layout = helpers.layout(rows)
+  expect Staircase.build(frame, layout.size, 7)
+    == Staircase { layout, way_up: helpers.boards(way_up) }
+}
+
 test "any beams laid by hand have a way up, which is the first of all their silent climbs" {
   (frame, beam_count) = each((Frame.two_beams, 2), (Frame.three_beams, 3))
   climbs = helpers.boards("1L 1M 1R 2L 2M 2R").flat_map(first => climbs_from([first]))

@@ -43,6 +43,11 @@ def random_run(treads, rng):
     return run
 
 
+def random_beams(treads, letters, rng):
+    rows = [rng.sample(letters.ljust(3, rng.choice(letters)), 3) for _ in range(treads)]
+    return ",".join("".join(rng.choice([beam, beam.lower()]) for beam in row) for row in rows)
+
+
 def read_reply(game):
     reply = ""
     while (line := game.stdout.readline()) and not line.startswith("["):
@@ -203,11 +208,29 @@ def check_story(night, climb, is_heard):
     assert bracketed == climb[::-1] and night.count("[") == len(climb)
 
 
-def play(house, seed, runs, climb):
-    """Returns the first word of the verdict, and a silent climb."""
-    print(house, seed)
+def shortest_silent_climb(beams, treads):
+    boards = all_boards(treads)
+    climbs = [[board] for board in boards if tread(board) <= 2]
+
+    # They all grow a board at a time, and stay in the order that breaks ties.
+    while climbs and not any(is_climb(climb, treads) for climb in climbs):
+        climbs = [
+            climb + [board]
+            for climb in climbs
+            for board in boards[3 * tread(climb[-1]) :]
+            if in_stride(climb[-1], board) and beams[climb[-1]] != beams[board]
+        ]
+    return next(climb for climb in climbs if is_climb(climb, treads))
+
+
+def play(house, origin, runs, climb):
+    """The origin is a seed, or a value for --beams. Returns the first word of the verdict, and a
+    silent climb."""
+    print(house, origin)
+    by_hand = isinstance(origin, str)
+    option = "--beams" if by_hand else "--seed"
     treads, letters, _ = HOUSES[house]
-    command = [os.environ["PROGRAM"], "--house", house, "--seed", str(seed)]
+    command = [os.environ["PROGRAM"], "--house", house, option, str(origin)]
     with subprocess.Popen(command, stdin=subprocess.PIPE, stdout=subprocess.PIPE, text=True) as game:
         read_reply(game)
         replies = [ask(game, "try", *run) for run in runs[:-1]]
@@ -221,6 +244,8 @@ def play(house, seed, runs, climb):
     assert game.returncode == 0
 
     beams = uncovered_beams(night, treads, letters)
+    if by_hand:
+        assert beams == dict(zip(all_boards(treads), origin.upper().replace(",", "")))
 
     def creaks(boards):
         return sum(beams[a] == beams[b] for a, b in zip(boards, boards[1:]))
@@ -256,6 +281,8 @@ def play(house, seed, runs, climb):
     if creaks(climb):
         way_up = re.search("would have been silent:\n(.*)", night)[1].split()
         assert creaks(way_up) == 0 and is_climb(way_up, treads)
+        if by_hand:
+            assert way_up == shortest_silent_climb(beams, treads)
         return "GROUNDED", way_up
 
     if left_to_luck := sum(step not in marks for step in steps):
@@ -270,7 +297,7 @@ def up_the_middle(treads):
     return [f"{number}M" for number in range(2, treads, 2)]
 
 
-for house, (treads, _, trials) in HOUSES.items():
+for house, (treads, letters, trials) in HOUSES.items():
     verdicts = set()
     for seed in range(40):
         rng = random.Random(seed)
@@ -288,6 +315,8 @@ for house, (treads, _, trials) in HOUSES.items():
         verdict, _ = play(house, seed, (rehearsal + runs)[:trials], way_up)
         assert verdict != "GROUNDED"
         verdicts.add(verdict)
+
+        play(house, random_beams(treads, letters, rng), runs, up_the_middle(treads))
     assert verdicts == {"GROUNDED", "UNHEARD", "FLAWLESS"}
 
 play("manor", 140, HARDEST_RUNS, up_the_middle(15))
