@@ -1,9 +1,13 @@
 // The real staircase, with its hidden beams. Once it's built, nothing can change it.
 import random
-import ./beams { Beam, Frame, Row, beam_at, creaks_along, is_layout, is_silent, shares_beam }
+import ./beams {
+  Beam, Frame, Row, beam_at, creaks_along, is_layout, is_silent, row_at, shares_beam,
+}
 import ./route
-import ./stride { Board, Side, Step, comes_first, is_climb }
+import ./stride { Board, Side, Step, Tread, comes_first, is_climb }
 import ./trellis { Trellis, max_treads }
+
+part proofs/staircase
 
 pub type Staircase { pub readonly layout: List<Row>, pub readonly way_up: List<Board> }
   // Every staircase has a silent climb that the teenager's legs can manage.
@@ -35,6 +39,7 @@ pub fn Staircase.lay(frame: Frame, layout: [Row]) -> Staircase {
   proved require 2 <= layout.size <= max_treads and is_layout(layout, frame, layout.size)
   claim result.layout == layout and result.has_shortest_way_up()
 
+  proof middle_is_silent(layout, frame, layout.size)
   Staircase { layout, way_up: route.best(Trellis.of_layout(layout)).climb }
 }
 

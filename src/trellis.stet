@@ -4,7 +4,7 @@
 // next tread's row, and leads to a fork on the next level. So a path from the hall to the top level
 // is a layout, and layouts that can go on in the same ways share a fork.
 import ./beams { Row, count_giving, no_row }
-import ./deduction { Window }
+import ./deduction { Window, creaks_above, window_at }
 import ./share { Share }
 import ./stride { Step, are_steps, max_run_boards }
 
@@ -42,6 +42,7 @@ pub fn Trellis.of_layout(layout: [Row]) -> Trellis {
   })
 
   levels.push([Fork { branches: [] }])
+  proof stand_for_one(levels, layout)
   Trellis(levels, proof_only([layout]))
 }
 

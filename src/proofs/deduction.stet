@@ -2,7 +2,7 @@
 // each of those leads to the next, so the sweep down keeps them all.
 part of deduction
 
-spec fn creaks_above(layout: [Row], steps: [Step], tread: Int) -> Int {
+pub spec fn creaks_above(layout: [Row], steps: [Step], tread: Int) -> Int {
   steps.count(step => step.upper_tread() > tread and shares_beam(layout, step))
 }
 
@@ -28,7 +28,7 @@ spec fn has_path(layers: [List<Link>], layout: [Row], trials: [Trial]) -> Bool {
 }
 
 // The creaks from a tread upward are those that its window shows, and those from above it.
-proof fn creaks_split(layout: [Row], steps: [Step], tread: Int) {
+pub proof fn creaks_split(layout: [Row], steps: [Step], tread: Int) {
   require every step in steps { can_reach(step.from, step.to) }
   claim creaks_above(layout, steps, tread - 1)
     == creaks_above(layout, steps, tread)

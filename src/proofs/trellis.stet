@@ -135,3 +135,48 @@ proof fn gathers_enough(
     }
   }
 }
+
+// Each level has one fork, whose only branch lays this layout's next row.
+spec fn are_path_of(levels: [List<Fork>], layout: [Row]) -> Bool {
+  levels.size == layout.size + 1
+    and (every forks in levels { forks.size == 1 })
+    and every level in 0..layout.size {
+      levels[level][0].branches is [branch]
+        and branch.to == 0
+        and branch.window == window_at(layout, level + 1)
+    }
+}
+
+proof fn counts_one_path(
+  levels: [List<Fork>],
+  layout: [Row],
+  level: Int,
+  steps: [Step],
+  creaks: Int,
+) {
+  require are_path_of(levels, layout)
+    and are_steps(steps, layout.size)
+    and 0 <= level <= layout.size
+  claim count_paths(levels, level, 0, steps, creaks)
+    == Int(creaks_above(layout, steps, level) == creaks)
+  decreases layout.size - level
+
+  if level < layout.size {
+    heard = creaks_onto(level + 1, window_at(layout, level + 1), steps)
+    deduction.creaks_split(layout, steps, level + 1)
+    counts_one_path(levels, layout, level + 1, steps, creaks - heard)
+  }
+}
+
+proof fn stand_for_one(levels: [List<Fork>], layout: [Row]) {
+  require are_path_of(levels, layout)
+  claim stand_for(levels, [layout])
+
+  prove every steps: List<Step>, creaks: Int {
+    if are_steps(steps, layout.size) {
+      count_paths(levels, 0, 0, steps, creaks) == count_giving([layout], steps, creaks)
+    }
+  } by {
+    counts_one_path(levels, layout, 0, steps, creaks)
+  }
+}
