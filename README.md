@@ -75,6 +75,20 @@ The night ends with a lesson, so that you can tell bad play from bad luck. If yo
     The best route had 20%: 2L 4L 6L 8L 10L
     You took 1 hint.
 
+## Laying a staircase by hand
+To set a friend a staircase of your own, give `--beams` in place of `--seed`:
+
+    tmp/main --house cottage --beams ABC,BCA,CAB,BAC,ACB,CBA,BCA,ABC,CAB,ACB,BAC
+
+There's one group for each of the house's treads, from tread 1 up, with just a comma between groups.
+A group is the initials of the beams under the left, middle and right boards, in either case. Every
+beam passes under every tread, so each group has both A and B, and in the cottage C too. However you
+lay them, there will be a silent climb. A value that can't be used gets one line on standard error
+that says why, and the exit code is 2.
+
+The title then says "laid by hand". If your friend is grounded, they're shown the silent climb with
+the fewest boards.
+
 ## What's proved
 The proofs start from the command that your line is read as.
 - Each line that's read is played once, on the one game that the title names.
@@ -99,7 +113,11 @@ The proofs start from the command that your line is read as.
   tie. One is suggested exactly when a trial is left and that route isn't sure to be silent.
 - A hint is counted exactly when it's the first to suggest a trial since your last accepted one.
   The lesson is given that count, your climb's odds and the best route.
-- Every staircase has a silent climb within your stride, and the game accepts it and lets you win.
+- Every staircase, dealt or laid by hand, has a silent climb within your stride, and the game
+  accepts it and lets you win.
+- A value for `--beams` can be used exactly when it's written as above. The game is played on just
+  those beams, board for board. The climb that you're shown when you're grounded is silent, and no
+  silent climb has fewer boards, or has as many and wins the tie.
 - A climb is accepted exactly when it's whole, upward and within your stride, and you're heard
   exactly when it creaks. It's "FLAWLESS" exactly when all of its steps were proved safe. For any
   other silent climb, the number "left to luck" is the number that weren't.
@@ -107,14 +125,17 @@ The proofs start from the command that your line is read as.
   after it. No other line ends the game but `quit`.
 - By day you hear only the totals. As long as two staircases in one house give the same totals, any
   line but an accepted climb gets the same reply on both, even if it's refused. This leaves out how
-  long a reply takes, and the seed in the title, with which you can replay the staircase.
+  long a reply takes, and the seed in the title, with which you can replay the staircase. The
+  opening says nothing of beams that were laid by hand.
 - You get just your house's number of trials, and any line but an accepted trial changes nothing,
   apart from the count of your hints.
 - Every reply is finished and printed, and the program never panics. This leaves out running out of
   memory, and input or output that breaks.
 
 ## What's only tested
-- Reading the options and your lines, and the exit codes.
+- Reading your lines, and the options apart from the value of `--beams`. That includes refusing
+  `--beams` with `--seed`, what's said about a wrong option, and the exit codes.
+- That a seed still deals the staircase that it used to.
 - Spelling out boards and steps, and the wording of the rules, the prompts and the refusals. It's
   proved that you get your own house's rules, but not what they say about its beams.
 - Laying out the chart in `notes`. The sign for a step is proved, but not where it's put.
@@ -127,4 +148,5 @@ The proofs start from the command that your line is read as.
 
 A script plays whole games in each house, to all three endings. It checks the counts, marks, plans
 and verdicts that it reads against each other, and against the beams shown at the end. It checks
-each share against its own count of the ways.
+each share against its own count of the ways. It also lays beams by hand, and checks that they're the
+ones shown, and that the silent climb is the one that its own search finds.
