@@ -140,6 +140,7 @@ proof fn row_splits_creaks(layout: [Row], laid: [Row], window: Window, steps: [S
   claim creaks_above(layout, steps, laid.size)
     == creaks_above(layout, steps, tread) + creaks_onto(tread, window, steps)
 
+  // This is the layout's own window at that tread, so the creaks split as they do for that.
   creaks_split(layout, steps, tread)
 }
 
