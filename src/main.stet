@@ -96,7 +96,8 @@ fn play(house: House, origin: Origin) {
 fn Options.origin(self) -> Origin {
   claim if succeeds { result.fits(@house) }
   claim if @beams is some(text) {
-    if succeeds { result is :by_hand(layout) and design.spells(text, layout) }
+    succeeds == (design.parse(text, @house.frame, @house.treads) returns _)
+      and if succeeds { result is :by_hand(layout) and design.spells(text, layout) }
   } else {
     succeeds and result is :dealt(seed) and (@seed is none or @seed == seed)
   }
@@ -108,7 +109,11 @@ fn Options.origin(self) -> Origin {
 fn main() -> u8 {
   // The game is played on the staircase that the options ask for.
   claim before play(house, played) {
-    last Options.origin(asked) returned chosen and house == asked.house and played == chosen
+    last cli.read<Options> returned given
+      and last Options.origin(asked) returned chosen
+      and asked == given
+      and house == asked.house
+      and played == chosen
   }
 
   options = cli.read<Options>(program) catch e { return cli.report(e) }
