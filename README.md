@@ -90,43 +90,47 @@ The title then says "laid by hand". If your friend is grounded, they're shown th
 the fewest boards.
 
 ## What's proved
-The proofs start from the command that your line is read as.
-- Each line that's read is played once, on the one game that the title names.
+The proofs cover what the game does with a command. Reading that command from your line, and most
+of the wording and drawing of its reply, are only tested, as the next section lists.
+- Each line that's read is played once, on one game: the one that your options ask for.
 - The total that you're told, after a trial or in the night's verdict, is exact for the beams, and
   no line moves them.
 - A step is marked safe, or creaky, exactly when that's so for every way that the beams could lie
   and still fit your trials. So no mark is wrong and none is missed, on any number of treads.
 - A trial lists under "Proved safe" and "Proved creaky" just the steps that it newly proves. A plan
   is reviewed exactly when it would be accepted as a climb. It lists each of its steps under the
-  right heading. These proofs stop at the heading and the steps that go on each line.
-- Going by every way that the beams could lie and still fit your trials, a plan is "sure to be
-  silent" exactly when it's silent in all of them, "would creak" exactly when it creaks in all of
-  them, and is "a gamble" otherwise. The line about its unproved steps is added exactly when it
-  would creak and none of its steps is proved creaky.
+  right heading.
+- A plan is "sure to be silent" exactly when it's silent in all of the ways, "would creak" exactly
+  when it creaks in all of them, and is "a gamble" otherwise. You're told that one of its unproved
+  steps must creak exactly when it would creak and none of its steps is proved creaky.
 - Every share in a plan, a route, a hint or the lesson is an exact count of the ways. It's rounded
   to the nearest percent, with halves going up, and reads 100% or 0% only when your trials prove it.
-  Just a plan that's a gamble is given odds.
-- The best route would be accepted as a climb. No climb has better odds, or has the same odds and
-  wins the tie. If your trials prove any climb silent, `route` gives you one.
+  A plan is given odds exactly when it's a gamble.
+- The best route would be accepted as a climb, and no climb has better odds. If your trials prove
+  any climb silent, `route` gives you one.
 - A suggested trial is one that you may walk now, and whose total you can't already tell. Of all the
-  trials on the best route's steps, its commonest total occurs in the fewest ways, and it wins any
-  tie. One is suggested exactly when a trial is left and that route isn't sure to be silent.
+  trials on the best route's steps, its commonest total occurs in the fewest ways. One is suggested
+  exactly when a trial is left and that route isn't sure to be silent.
 - A hint is counted exactly when it's the first to suggest a trial since your last accepted one.
   The lesson is given that count, your climb's odds and the best route.
 - Every staircase, dealt or laid by hand, has a silent climb within your stride, and the game
   accepts it and lets you win.
 - A value for `--beams` can be used exactly when it's written as above. The game is played on just
-  those beams, board for board. The climb that you're shown when you're grounded is silent, and no
-  silent climb has fewer boards, or has as many and wins the tie.
+  those beams, board for board.
+- The climb that you're shown when you're grounded is silent. With `--beams`, no silent climb has
+  fewer boards. A dealt staircase may have a shorter one.
+- A tie for the best route, the suggested trial or the shortest silent climb goes to fewer boards.
+  Then, at the first board that differs, it goes to the lower tread, and then to L before M before R.
 - A climb is accepted exactly when it's whole, upward and within your stride, and you're heard
   exactly when it creaks. It's "FLAWLESS" exactly when all of its steps were proved safe. For any
   other silent climb, the number "left to luck" is the number that weren't.
 - There's one staircase and one climb. An accepted climb ends the game, and no line is answered
   after it. No other line ends the game but `quit`.
 - By day you hear only the totals. As long as two staircases in one house give the same totals, any
-  line but an accepted climb gets the same reply on both, even if it's refused. This leaves out how
-  long a reply takes, and the seed in the title, with which you can replay the staircase. The
-  opening says nothing of beams that were laid by hand.
+  line but an accepted climb gets the same reply on both, even if it's refused. The opening says
+  nothing of beams that were laid by hand, but anyone who sees the command line can read them. The
+  proof also leaves out how long a reply takes, and the seed in the title, with which you can replay
+  the staircase.
 - You get just your house's number of trials, and any line but an accepted trial changes nothing,
   apart from the count of your hints.
 - Every reply is finished and printed, and the program never panics. This leaves out running out of
@@ -135,15 +139,17 @@ The proofs start from the command that your line is read as.
 ## What's only tested
 - Reading your lines, and the options apart from the value of `--beams`. That includes refusing
   `--beams` with `--seed`, what's said about a wrong option, and the exit codes.
-- That a seed still deals the staircase that it used to.
-- Spelling out boards and steps, and the wording of the rules, the prompts and the refusals. It's
-  proved that you get your own house's rules, but not what they say about its beams.
+- That a game starts once its options have been accepted.
+- That each house has the treads, beams and trials in the table above, and that a seed still deals
+  the staircase that it used to.
+- Spelling out boards and steps, and the wording of the title, the rules, the prompts and the
+  refusals. It's proved that you get your own house's rules, but not what they say about its beams.
 - Laying out the chart in `notes`. The sign for a step is proved, but not where it's put.
 - The list of your trials and their totals, below that chart.
 - Putting shares, routes and hints into sentences, including which totals a hint lists, and which
   lines the lesson has.
-- That `route` and `hint` answer within two seconds. A script times them after the hardest trials
-  that a search has found.
+- That `route` and `hint` answer within two seconds. A script times them after four hard sets of
+  trials in the manor.
 - The night's step-by-step story, and the drawing of the beams.
 
 A script plays whole games in each house, to all three endings. It checks the counts, marks, plans
