@@ -18,3 +18,26 @@ test "the lesson names a better route even if its odds print alike" {
   expect lesson(Share { part: 200, whole: 1000 }, best, 0)
     == "By your notes, your climb was silent in 20% of the ways.\nThe best route had 20%: 2L 4L"
 }
+
+type Walk = List<Board> where it.size >= 2
+
+// What a player copies from a reply: the rest of the line, from the first board on.
+fn copied(reply: Str) -> Str {
+  start = reply.bytes.find_where(byte => byte.is_digit()) else panic("no board")
+  reply[start..].cut('\n').0
+}
+
+fn expect_read_as(pasted: Str, boards: [Board]) {
+  expect command.parse("try {pasted}") == :run(boards)
+  expect command.parse("plan {pasted}") == :plan(boards)
+  expect command.parse("climb {pasted}") == :climb(boards)
+}
+
+test "any route or trial that's named can be pasted, with or without its full stop" (walk: Walk) {
+  best = Route { climb: walk, odds: Share { part: 1, whole: 2 } }
+  better = comparison(Share { part: 0, whole: 2 }, best).replace("50%", "")
+  for reply in [best_route(walk), advice(:trial(walk, [best.odds, best.odds])), better] {
+    expect_read_as(copied(reply), walk)
+    expect_read_as(copied(reply).trim_suffix("."), walk)
+  }
+}

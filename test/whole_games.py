@@ -185,6 +185,12 @@ def check_hint(hint, route, share):
     ]
 
 
+def check_pasting(game, route):
+    """The best route gets the same review when it's pasted as a plan."""
+    named, review = route.removeprefix("Your best route is ").split("\n", 1)
+    assert ask(game, "plan", named) == review
+
+
 def check_lesson(night, odds, best, best_odds, took_hint):
     assert best_odds >= odds
     assert night.split("\n\n")[-1].splitlines() == [
@@ -240,6 +246,7 @@ def play(house, origin, runs, climb):
         notes = ask(game, "notes")
         review = ask(game, "plan", *climb)
         route = ask(game, "route")
+        check_pasting(game, route)
         night = ask(game, "climb", *climb)
     assert game.returncode == 0
 
