@@ -25,6 +25,7 @@ None.
 14. With `--beams`, the beams that I study by day and see at night are exactly those that were
     given, board for board.
 15. Without `--beams`, a house and a seed give the game that they always have.
+16. Any route or suggested trial, pasted with or without its full stop, is read as just those boards.
 
 ## Other rules
 - The player is told how many beams there are, that each board rests on one of them, and that every
@@ -65,6 +66,9 @@ None.
   one laid by hand, it's the silent climb with the fewest boards, with ties broken as for routes.
 - Commands and boards may be in either case, with spaces, commas or hyphens between them. Each
   command but `climb` and `hint` can be cut to its first letter. A blank line repeats the prompt.
+- After `try`, `plan` or `climb`, the last word may be a board with one full stop straight after it,
+  even if spaces, commas or hyphens follow. Any other full stop is refused, and its word is quoted as
+  it was typed.
 - A line's length has no limit. A line of boards takes about 12 times its size in memory, and one
   that never ends runs the program out of it.
 - The end of the input is the same as `quit`. The exit code is 0 however a game ends, and 2 for a

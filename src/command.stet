@@ -33,8 +33,14 @@ pub fn parse(line: Str) -> Command? {
   }
 }
 
-fn parse_boards(names: [Str]) -> List<Board> {
-  names.map(name => Board.parse(name) else fail Unreadable.not_a_board(name))
+fn parse_boards(words: [Str]) -> List<Board> {
+  List.filled_by(words.size, i => parse_board(words[i], is_last: i == words.size - 1))
+}
+
+// The last board may have a full stop, as it does in a route or a hint.
+fn parse_board(word: Str, is_last: Bool) -> Board {
+  name = if is_last { word.trim_suffix(".") } else { word }
+  Board.parse(name) else fail Unreadable.not_a_board(word)
 }
 
 fn alone(take command: Command, words: [Str]) -> Command {

@@ -23,3 +23,14 @@ test "a line that can't be read says which word is wrong" {
   expect parse("try 1L 2X") fails :not_a_board("2X")
   expect parse("quit 1L") fails :extra_words("quit")
 }
+
+test "the last board may have a full stop, whatever separators follow it" {
+  line = each("try 2L 4L.", "t 2l-4l.", "try 2L 4L. \t", "try 2L 4L.,", "try 2L 4L.-")
+  expect parse(line) == :run(helpers.boards("2L 4L"))
+}
+
+test "a full stop anywhere else is refused" {
+  line = each("try 2L-4L, 6L", "plan 10L.", "climb 2L 4L.", "notes")
+  at = each(0..line.size)
+  expect parse("{line[..at]}.{line[at..]}") fails :not_a_board(_) | :unknown_command(_)
+}

@@ -20,9 +20,27 @@ test "a line that's refused says why, and costs nothing" {
     ("route 2L", "\"route\" goes on a line by itself."),
     ("hint 2L", "\"hint\" goes on a line by itself."),
     ("fly", "\"fly\" isn't a command. Type help to see them."),
+    ("notes.", "\"notes.\" isn't a command. Type help to see them."),
+    ("try 2L.", "A trial is 2 to 5 boards, as in: try 2M 4M 5L"),
+    ("climb 2L 4L.", "You can't reach the landing from 4L. End on tread 10 or 11."),
   )
   var game = Game(:cottage, :dealt(7))
   expect respond(edit game, line) == Reply { text }
+  expect game.trials_left() == 5
+}
+
+test "a word with a stray full stop is quoted as it was typed, and costs nothing" {
+  (line, word) = each(
+    ("try 2L. 4L", "2L."),
+    ("try 2L.-4L.", "2L."),
+    ("try 2L 4L..", "4L.."),
+    ("try 2L 4L .", "."),
+    ("try 2L 4X.", "4X."),
+    ("climb 2L 4L 6L 8L 10L...", "10L..."),
+  )
+  var game = Game(:cottage, :dealt(7))
+  expect respond(edit game, line)
+    == Reply { text: "\"{word}\" isn't a board. Write its tread and L, M or R, as in 3L." }
   expect game.trials_left() == 5
 }
 
