@@ -34,3 +34,39 @@ test "a full stop anywhere else is refused" {
   at = each(0..line.size)
   expect parse("{line[..at]}.{line[at..]}") fails :not_a_board(_) | :unknown_command(_)
 }
+
+// There are just a few boards, so that chains often meet.
+table Name   | typed: Str {
+  left       | "2L"
+  lower_case | "2l"
+  beside     | "2M"
+  above      | "4L"
+}
+
+// What may follow a chain, and whether the next chain can carry on from it.
+table Ending      | typed: Str | can_carry_on: Bool {
+  space           | " "        | true
+  comma           | ","        | true
+  tab             | "\t"       | true
+  several         | " ,\t "    | true
+  two_hyphens     | "--"       | false
+  hyphen_first    | "- "       | false
+  hyphen_last     | ",-"       | false
+  carriage_return | " \r "     | false
+}
+
+// A chain, or a board by itself.
+data Piece { names: List<Name>, ending: Ending } where 1 <= names.size <= 3
+
+test "a board counts once just where two chains meet on it" (start: Ending, pieces: List<Piece>) {
+  var line = "try{each(start.typed, "-")}", boards = List<Board>(), can_carry_on = false
+  for piece in pieces {
+    line.add(piece.names.map(name => name.typed).join("-") + piece.ending.typed)
+    written = piece.names.map(name => helpers.board(name.typed))
+    is_chain = written.size >= 2
+    carries_on = can_carry_on and is_chain and boards.last() == written[0]
+    boards.extend(if carries_on { written[1..] } else { written[..] })
+    can_carry_on = is_chain and piece.ending.can_carry_on
+    expect parse(line) == :run(boards)
+  }
+}

@@ -41,3 +41,8 @@ test "any route or trial that's named can be pasted, with or without its full st
     expect_read_as(copied(reply).trim_suffix("."), walk)
   }
 }
+
+test "any walk's steps, listed in order, are read as just its boards" (walk: Walk) {
+  listed = step_lines(:unknown, stride.steps_along(walk)).join("")
+  expect_read_as(copied(listed) + each("", "."), walk)
+}

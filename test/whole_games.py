@@ -186,9 +186,11 @@ def check_hint(hint, route, share):
 
 
 def check_pasting(game, route):
-    """The best route gets the same review when it's pasted as a plan."""
+    """The best route gets the same review when it's pasted as a plan, or written out as its steps."""
     named, review = route.removeprefix("Your best route is ").split("\n", 1)
-    assert ask(game, "plan", named) == review
+    boards = re.findall(BOARD, named)
+    steps = [f"{a}-{b}" for a, b in zip(boards, boards[1:])]
+    assert ask(game, "plan", named) == ask(game, "plan", *steps) == review
 
 
 def check_lesson(night, odds, best, best_odds, took_hint):
