@@ -25,7 +25,9 @@ None.
 14. With `--beams`, the beams that I study by day and see at night are exactly those that were
     given, board for board.
 15. Without `--beams`, a house and a seed give the game that they always have.
-16. Any route or suggested trial, pasted with or without its full stop, is read as just those boards.
+16. Any route or suggested trial, pasted with or without its full stop or written out as its steps in
+    order, is read as just those boards.
+17. A line that was once accepted keeps its meaning in later versions.
 
 ## Other rules
 - The player is told how many beams there are, that each board rests on one of them, and that every
@@ -69,6 +71,10 @@ None.
 - After `try`, `plan` or `climb`, the last word may be a board with one full stop straight after it,
   even if spaces, commas or hyphens follow. Any other full stop is refused, and its word is quoted as
   it was typed.
+- A chain is two or more boards with just one hyphen between neighbors. Where one starts on the board
+  that the chain just before it ended on, with only spaces, tabs or commas between them, that board
+  counts once. A trial's boards are counted after that. Any other board that's written twice running
+  is refused, as in `2L-4L 4L`, `2L--4L 4L-6L` and `2L-4L - 4L-6L`.
 - A line's length has no limit. A line of boards takes about 12 times its size in memory, and one
   that never ends runs the program out of it.
 - The end of the input is the same as `quit`. The exit code is 0 however a game ends, and 2 for a

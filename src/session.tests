@@ -44,6 +44,33 @@ test "a word with a stray full stop is quoted as it was typed, and costs nothing
   expect game.trials_left() == 5
 }
 
+test "a board that's written twice running is refused, unless two chains meet on it" {
+  (line, step) = each(
+    ("try 2L 4L 4L 6L", "4L-4L"),
+    ("try 2L-4L 4L", "4L-4L"),
+    ("try 2L 4L 4L-6L", "4L-4L"),
+    ("try 2L-4L-4L-6L", "4L-4L"),
+    ("try 2L--4L 4L-6L", "4L-4L"),
+    ("try 2L-4L 4L--6L", "4L-4L"),
+    ("try 2L-4L - 4L-6L", "4L-4L"),
+    ("try 2L-4L\r4L-6L", "4L-4L"),
+    ("try 2L-4L 4L-", "4L-4L"),
+    ("try-4L 4L-6L", "4L-4L"),
+    ("climb 2L-4L 4M-6M 6M-8M 8M-10M", "4L-4M"),
+  )
+  var game = Game(:townhouse, :dealt(7))
+  expect respond(edit game, line) == Reply {
+    text: "You can't step {step}. Go one tread and at most one board sideways,\nor two treads straight.",
+  }
+
+  expect game.trials_left() == 6
+}
+
+test "chains that don't meet have a step between them" {
+  expect reply_to(["try 2L-4L 6L-8L"], :townhouse).text
+    == "You tiptoe 2L 4L 6L 8L. Not a sound.\n  Proved safe:    2L-4L  4L-6L  6L-8L"
+}
+
 test "there's no trial after the last one" {
   expect reply_to(["try 1L 2L"; 5]).text.starts_with("You tiptoe 1L 2L.")
   expect reply_to(["try 1L 2L"; 6]) == Reply { text: story.out_of_trials }

@@ -5,14 +5,16 @@ set -e
 "$PROGRAM" --help | grep -q -- --house
 "$PROGRAM" --help | grep -q -- --beams
 
-# Bytes that aren't UTF-8, a line of a million boards, CR LF, and no newline at the end.
+# Bytes that aren't UTF-8, lines of a million boards, CR LF, and no newline at the end.
 {
   printf '\377\000\n'
   awk 'BEGIN { printf "try"; for (i = 0; i < 500000; i++) printf " 1L 2L"; print "" }'
+  awk 'BEGIN { printf "plan"; for (i = 0; i < 250000; i++) printf " 1L-2L 2L-1L"; print "." }'
   printf 'try 1L 2L\r\ntry 2L 3L'
 } | "$PROGRAM" --seed 18446744073709551615 > out
 grep -q "isn't a command" out
 grep -q '^A trial is 2 to 5 boards, as in' out
+grep -q '^A climb only goes up, and 2L-1L goes down' out
 test "$(tail -n 2 out)" = '[3 trials left]
 You decide to stay in tonight.'
 
