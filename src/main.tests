@@ -137,6 +137,21 @@ test "beams that can't be used are a wrong option, and one line says why" with s
   })
 }
 
+const split_beams_error = scenarios.CommandResult {
+  exit_code: 2,
+  stderr: "creaky-stairs: the groups of --beams have just a comma between them, with no spaces (see --help)\n",
+}
+
+test "beams with spaces and no quotes get a line that says how to write them" with scenarios {
+  arguments = each(
+    "--beams ABC, BCA, CAB, BAC, ACB, CBA, BCA, ABC, CAB, ACB, BAC",
+    "--beams ABA AAB BAB ABB BBA ABA BAA ABB BAB AAB BBA --house townhouse",
+  )
+  with_program(() => {
+    expect run_command(arguments, input: "quit\n") == split_beams_error
+  })
+}
+
 // Checks a game's title, and all that's printed after its rules.
 fn expect_game(arguments: Str, lines: [Str], title: Str, replies: Str) {
   result = run_command(arguments, input: lines.join("\n"))
