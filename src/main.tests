@@ -137,6 +137,11 @@ test "beams that can't be used are a wrong option, and one line says why" with s
   })
 }
 
+const stray_word_error = scenarios.CommandResult {
+  exit_code: 2,
+  stderr: "creaky-stairs: it doesn't take any operands (see --help)\n",
+}
+
 const split_beams_error = scenarios.CommandResult {
   exit_code: 2,
   stderr: "creaky-stairs: the groups of --beams have just a comma between them, with no spaces (see --help)\n",
@@ -149,6 +154,37 @@ test "beams with spaces and no quotes get a line that says how to write them" wi
   )
   with_program(() => {
     expect run_command(arguments, input: "quit\n") == split_beams_error
+  })
+}
+
+test "wherever a space splits the beams, the line says how to write them" with scenarios {
+  at = each(1..cottage_beams.size)
+  arguments = "--beams{each(" ", "=")}{cottage_beams[..at]} {cottage_beams[at..]}"
+  with_program(() => { expect run_command(arguments) == split_beams_error })
+}
+
+test "a stray word anywhere is blamed on the beams just when they're given" with scenarios {
+  beams = each("", "--beams {cottage_beams}", "--beams=ABC,")
+  var arguments: List<Text> = [each("", "--seed 7"), beams, each("", "--house manor")]
+  arguments.insert(each(0..=3), each("BCA", ",", "beams"))
+  with_program(() => {
+    expect run_command(arguments.join(" "))
+      == if beams.is_empty() { stray_word_error } else { split_beams_error }
+  })
+}
+
+test "after two dashes, even --beams is just a stray word" with scenarios {
+  with_program(() => {
+    expect run_command("-- --beams ABC") == stray_word_error
+    expect run_command("--beams ABC -- BCA") == split_beams_error
+  })
+}
+
+test "a stray word doesn't get in the way of --help, which lists no operand" with scenarios {
+  with_program(() => {
+    help = run_command("--help")
+    expect help.exit_code == 0 and help.stdout.starts_with("usage: creaky-stairs [options]\n")
+    expect run_command("--beams ABC BCA --help") == help
   })
 }
 
