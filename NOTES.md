@@ -37,6 +37,9 @@ None.
 - `--beams` has a group of three letters for each of the house's treads, from the bottom up, with
   just a comma between groups. Anything else is a wrong option, and so is giving `--seed` too. The
   error names the first group that's wrong, or else says how many there should be.
+- A stray word is a wrong option. If `--beams` is given too, before it or after, the error says that
+  its groups have just a comma between them, with no spaces. An unknown option, or one with no value,
+  is reported first. After `--`, even `--beams` is just a stray word.
 - Each group has to use all of the house's beams, so `AAA`, or `ABA` in the cottage, is a wrong
   option. The player is told that every beam passes under every tread, and the notebook's marks
   would be false without that (rule 3). Beams that are laid this way always leave a silent climb.

@@ -106,6 +106,22 @@ fn Options.origin(self) -> Origin {
   :by_hand(design.parse(text, @house.frame, @house.treads))
 }
 
+// The shell splits a value at its spaces, so a stray word is likely to be part of --beams.
+fn explain(take wrong: cli.Error) -> cli.Error {
+  if wrong.reason is not :no_operands or not is_beams_given() { return wrong }
+  cli.invalid(program, "the groups of --beams have just a comma between them, with no spaces")
+}
+
+// This reads the arguments, since there are no Options once a stray word has been refused.
+fn is_beams_given() -> Bool {
+  for argument in Env.args() {
+    if argument == "--" { break }  // Only operands follow.
+    if argument == "--beams" or argument.starts_with("--beams=") { return true }
+  }
+
+  false
+}
+
 fn main() -> u8 {
   // The game is played on the staircase that the options ask for.
   claim before play(house, played) {
@@ -116,7 +132,7 @@ fn main() -> u8 {
       and played == chosen
   }
 
-  options = cli.read<Options>(program) catch e { return cli.report(e) }
+  options = cli.read<Options>(program) catch e { return cli.report(explain(e)) }
   origin = options.origin() catch flaw {
     message = system.unquoted_line(story.flaw(flaw, options.house))
     return cli.report(cli.invalid(program, message))
