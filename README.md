@@ -9,6 +9,9 @@ silent climb.
     tmp/main                          # a new staircase in the cottage
     tmp/main --house manor --seed 7   # the same house and seed give the same staircase
 
+**Take a new seed for a new house.** One seed has the same silent climb in the cottage and the
+townhouse, and the manor's begins with it, so playing one house gives away the next.
+
 | House     | Treads | Beams | Trials |
 |-----------|-------:|------:|-------:|
 | cottage   |     11 |     3 |      5 |
@@ -79,6 +82,13 @@ The night ends with a lesson, so that you can tell bad play from bad luck. If yo
 To set a friend a staircase of your own, give `--beams` in place of `--seed`:
 
     tmp/main --house cottage --beams ABC,BCA,CAB,BAC,ACB,CBA,BCA,ABC,CAB,ACB,BAC
+
+**Your friend can read the beams in that command,** which stays just above the opening. So start the
+game yourself, on a cleared screen, and then call them over:
+
+    clear && tmp/main --house cottage --beams ABC,BCA,CAB,BAC,ACB,CBA,BCA,ABC,CAB,ACB,BAC
+
+The command is still in your shell's history, and some terminals let you scroll back to it.
 
 There's one group for each of the house's treads, from tread 1 up, with just a comma between groups.
 A group is the initials of the beams under the left, middle and right boards, in either case. Every
