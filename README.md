@@ -78,6 +78,14 @@ The night ends with a lesson, so that you can tell bad play from bad luck. If yo
     The best route had 20%: 2L 4L 6L 8L 10L
     You took 1 hint.
 
+## Pasting what the game prints
+After `try`, `plan` or `climb`, you can paste a route or a hint's trial with its full stop, or write
+out its steps in order, on one line. These all get the same reply:
+
+    plan 2L 4L 6L 8L 10L
+    plan 2L 4L 6L 8L 10L.
+    plan 2L-4L  4L-6L  6L-8L  8L-10L
+
 ## Laying a staircase by hand
 To set a friend a staircase of your own, give `--beams` in place of `--seed`:
 
@@ -90,11 +98,11 @@ game yourself, on a cleared screen, and then call them over:
 
 The command is still in your shell's history, and some terminals let you scroll back to it.
 
-There's one group for each of the house's treads, from tread 1 up, with just a comma between groups.
-A group is the initials of the beams under the left, middle and right boards, in either case. Every
-beam passes under every tread, so each group has both A and B, and in the cottage C too. However you
-lay them, there will be a silent climb. A value that can't be used gets one line on standard error
-that says why, and the exit code is 2.
+There's one group for each of the house's treads, from tread 1 up, with just a comma between groups
+and no spaces. A group is the initials of the beams under the left, middle and right boards, in
+either case. Every beam passes under every tread, so each group has both A and B, and in the cottage
+C too. However you lay them, there will be a silent climb. A value that can't be used gets one line
+on standard error that says why, and the exit code is 2.
 
 The title then says "laid by hand". If your friend is grounded, they're shown the silent climb with
 the fewest boards.
@@ -149,6 +157,7 @@ of the wording and drawing of its reply, are only tested, as the next section li
 ## What's only tested
 - Reading your lines, and the options apart from the value of `--beams`. That includes refusing
   `--beams` with `--seed`, what's said about a wrong option, and the exit codes.
+- That a route or a trial that you paste, or write out as its steps, is read as just its boards.
 - That a game starts once its options have been accepted.
 - That each house has the treads, beams and trials in the table above, and that a seed still deals
   the staircase that it used to.
