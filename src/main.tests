@@ -65,10 +65,19 @@ test "the seed that's shown replays the game" with scenarios {
 }
 
 test "a wrong option exits with 2" with scenarios {
-  arguments = each("--house castle", "--seed -1", "--seed x", "extra")
+  (arguments, message) = each(
+    ("--house castle", "--house has to be one of cottage, townhouse, manor"),
+    ("--house villa", "--house has to be one of cottage, townhouse, manor"),
+    ("--seed -1", "--seed is out of range"),
+    ("--seed 18446744073709551616", "--seed is out of range"),
+    ("--seed x", "--seed has to be an integer"),
+    ("extra", "it doesn't take any operands"),
+    ("--seed 7 manor", "it doesn't take any operands"),
+  )
   with_program(() => {
-    result = run_command(arguments)
+    result = run_command(arguments, input: "quit\n")
     expect result.exit_code == 2 and result.stdout == ""
+    expect result.stderr == "creaky-stairs: {message} (see --help)\n"
   })
 }
 
@@ -127,6 +136,10 @@ test "beams that can't be used are a wrong option, and one line says why" with s
     (
       "--beams {townhouse_beams}",
       "group 1 of --beams has to use each of A, B and C, since every beam passes under every tread",
+    ),
+    (
+      "--beams ABC,BCA,CAB,ABA,ACB,CBA,BCA,ABC,CAB,ACB,BAC",
+      "group 4 of --beams has to use each of A, B and C, since every beam passes under every tread",
     ),
     ("--seed 7 --beams {cottage_beams}", "--beams can't be used with --seed"),
   )
@@ -248,4 +261,20 @@ test "steps can be planned, tried and climbed as they're printed" with scenarios
 
 test "chains of any length can meet, and a trial's boards are counted after that" with scenarios {
   replay("chains.txt")
+}
+
+test "a game can be played by first letters, except for the climb" with scenarios {
+  replay("short_commands.txt")
+}
+
+test "a trial after the last is refused, and the afternoon goes on" with scenarios {
+  replay("out_of_trials.txt")
+}
+
+test "each climb that's refused says why, and only one is played" with scenarios {
+  replay("refused_climbs.txt")
+}
+
+test "the largest seed deals a manor, whose longest climb is played to the top" with scenarios {
+  replay("longest_climb.txt")
 }
