@@ -7,28 +7,14 @@
 // nowhere.
 import ./beams { Frame, Row, goes_on_from, is_layout, layouts_from, no_row, row_at, shares_beam }
 import ./stride { Step, Tread, are_steps, can_reach }
-import ./trellis { Branch, Fork, Trellis, count_paths, creaks_onto, max_treads }
+import ./trellis { Branch, Fork, Trellis, count_paths, max_treads }
+import ./window { Window, creaks_above, creaks_onto, creaks_split, window_at }
 
 part proofs/deduction, proofs/completeness, proofs/counting
 
 // A run, and the total that was heard.
 pub data Trial { steps: List<Step>, creaks: Size }
   where steps.size > 0 and steps.all(step => step.is_within_stride())
-
-// The rows of one tread and of the two below it.
-pub data Window { two_below: Row, one_below: Row, top: Row }
-
-// Says whether a step creaks, if its upper tread is the top of this window.
-pub fn Window.creaks(self, step: Step) -> Bool {
-  (low, high) = if step.from.tread < step.to.tread {
-    (step.from, step.to)
-  } else {
-    (step.to, step.from)
-  }
-
-  low_row = if high.tread - low.tread == 1 { @one_below } else { @two_below }
-  low_row.under(low.side) == @top.under(high.side)
-}
 
 // `unexplained` has, for each trial, the creaks that would have to come from higher up.
 data Guess { one_below: Row, top: Row, unexplained: List<Int> }
@@ -50,7 +36,7 @@ pub fn possible_windows(frame: Frame, treads: Size, trials: [Trial]) -> List<Set
   // Nor is a window kept unless such a layout has it.
   claim if stay_within(trials, treads) {
     every i, windows in result {
-      every window in windows { window.is_possible(i + 1, frame, treads, trials) }
+      every window in windows { is_possible(window, i + 1, frame, treads, trials) }
     }
   }
 
@@ -299,14 +285,6 @@ pub spec fn explains(layout: [Row], trials: [Trial]) -> Bool {
   }
 }
 
-pub spec fn window_at(layout: [Row], tread: Int) -> Window {
-  Window {
-    two_below: row_at(layout, tread - 2),
-    one_below: row_at(layout, tread - 1),
-    top: row_at(layout, tread),
-  }
-}
-
 // No trial goes above this tread.
 pub spec fn stay_within(trials: [Trial], treads: Int) -> Bool {
   every trial in trials {
@@ -315,8 +293,8 @@ pub spec fn stay_within(trials: [Trial], treads: Int) -> Bool {
 }
 
 // Some layout that fits the trials has this window at this tread.
-pub spec fn Window.is_possible(
-  self,
+pub spec fn is_possible(
+  window: Window,
   tread: Int,
   frame: Frame,
   treads: Int,
@@ -325,6 +303,6 @@ pub spec fn Window.is_possible(
   any layout: List<Row> {
     is_layout(layout, frame, treads)
       and explains(layout, trials)
-      and window_at(layout, tread) == self
+      and window_at(layout, tread) == window
   }
 }

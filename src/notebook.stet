@@ -1,9 +1,10 @@
 // What the player knows: the trials, and all that follows from them. A notebook never sees the real
 // staircase, so it can't give anything away.
 import ./beams { Frame, Row, is_layout, is_silent, layouts_from, shares_beam }
-import ./deduction { Trial, Window, explains, stay_within, window_at }
+import ./deduction { Trial, explains, is_possible, stay_within }
 import ./stride { Board, Step, can_reach, is_step_up, is_walk }
 import ./trellis { Trellis, max_treads }
+import ./window { Window, window_at }
 
 pub type Mark = safe | creaky | unknown
 
@@ -22,7 +23,7 @@ pub type Notebook {
   }
   claim stay_within(@trials, @treads)
   claim every i, windows in @windows {
-    every window in windows { window.is_possible(i + 1, @frame, @treads, @trials) }
+    every window in windows { is_possible(window, i + 1, @frame, @treads, @trials) }
   }
 
 pub fn Notebook.new(frame: Frame, treads: Size, take trials: List<Trial> = []) -> Notebook {

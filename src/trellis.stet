@@ -4,9 +4,9 @@
 // next tread's row, and leads to a fork on the next level. So a path from the hall to the top level
 // is a layout, and layouts that can go on in the same ways share a fork.
 import ./beams { Row, count_giving, no_row }
-import ./deduction { Window, creaks_above, window_at }
 import ./share { Share }
 import ./stride { Step, are_steps, max_run_boards }
+import ./window { Window, creaks_above, creaks_onto, creaks_split, window_at }
 
 part proofs/trellis
 
@@ -339,10 +339,6 @@ pub spec fn count_paths(
       creaks - creaks_onto(level + 1, branch.window, steps),
     )
   )
-}
-
-pub spec fn creaks_onto(tread: Int, window: Window, steps: [Step]) -> Int {
-  steps.count(step => step.upper_tread() == tread and window.creaks(step))
 }
 
 pub spec fn are_among(steps: [Step], whole: [Step]) -> Bool {

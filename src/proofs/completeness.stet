@@ -165,7 +165,7 @@ proof fn link_is_possible(
   require are_laid_right(layers, frame, trials) and lead_down(layers, trials) and lead_up(layers, 1)
   require stay_within(trials, layers.size) and layers.size <= 1 << 48
   require 0 <= at < layers.size and layers[at].has(link)
-  claim link.from.window(link.to.top).is_possible(at + 1, frame, layers.size, trials)
+  claim is_possible(link.from.window(link.to.top), at + 1, frame, layers.size, trials)
 
   lower = chain_to(layers, at, link)
   chain = completed(layers, lower)
@@ -181,7 +181,7 @@ proof fn each_link_is_possible(layers: [List<Link>], frame: Frame, trials: [Tria
   claim every i, links in layers {
     every link in links {
       if stay_within(trials, layers.size) {
-        link.from.window(link.to.top).is_possible(i + 1, frame, layers.size, trials)
+        is_possible(link.from.window(link.to.top), i + 1, frame, layers.size, trials)
       }
     }
   } by {

@@ -2,10 +2,6 @@
 // each of those leads to the next, so the sweep down keeps them all.
 part of deduction
 
-pub spec fn creaks_above(layout: [Row], steps: [Step], tread: Int) -> Int {
-  steps.count(step => step.upper_tread() > tread and shares_beam(layout, step))
-}
-
 // This is the guess that the layout is merged into, once `tread` has been laid.
 spec fn Guess.describes(self, layout: [Row], tread: Int, trials: [Trial]) -> Bool {
   @one_below == row_at(layout, tread - 1)
@@ -25,16 +21,6 @@ spec fn has_link(links: [Link], layout: [Row], tread: Int, trials: [Trial]) -> B
 
 spec fn has_path(layers: [List<Link>], layout: [Row], trials: [Trial]) -> Bool {
   every i, links in layers { has_link(links, layout, i + 1, trials) }
-}
-
-// The creaks from a tread upward are those that its window shows, and those from above it.
-pub proof fn creaks_split(layout: [Row], steps: [Step], tread: Int) {
-  require every step in steps { can_reach(step.from, step.to) }
-  claim creaks_above(layout, steps, tread - 1)
-    == creaks_above(layout, steps, tread)
-      + steps.count(step => step.upper_tread() == tread and window_at(layout, tread).creaks(step))
-
-  if steps.size > 0 { creaks_split(layout, steps[..steps.size - 1], tread) }
 }
 
 proof fn each_trial_splits(layout: [Row], trials: [Trial], tread: Int) {

@@ -163,7 +163,7 @@ proof fn counts_one_path(
 
   if level < layout.size {
     heard = creaks_onto(level + 1, window_at(layout, level + 1), steps)
-    deduction.creaks_split(layout, steps, level + 1)
+    creaks_split(layout, steps, level + 1)
     counts_one_path(levels, layout, level + 1, steps, creaks - heard)
   }
 }
