@@ -2,8 +2,8 @@
 //
 // There are too many layouts to try each one. But a step spans at most three treads, so the rest
 // of a staircase only depends on the last two treads below it, and on how many of each trial's
-// creaks are still unexplained. Layouts that agree on those are merged into one Guess. A sweep up
-// the stairs extends each guess by a tread at a time, and a sweep down drops those that led
+// creaks are still unexplained. Partial layouts that agree on those are merged into one Partial. A
+// sweep up the stairs extends each by a tread at a time, and a sweep down drops those that led
 // nowhere.
 import ./beams { Frame, Row, goes_on_from, is_layout, layouts_from, no_row, row_at, shares_beam }
 import ./stride { Step, Tread, are_steps, can_reach }
@@ -17,10 +17,10 @@ pub data Trial { steps: List<Step>, creaks: Size }
   where steps.size > 0 and steps.all(step => step.is_within_stride())
 
 // `unexplained` has, for each trial, the creaks that would have to come from higher up.
-data Guess { one_below: Row, top: Row, unexplained: List<Int> }
+data Partial { one_below: Row, top: Row, unexplained: List<Int> }
 
-// One way to extend a guess by a tread.
-data Link { from: Guess, to: Guess }
+// One way to extend a partial layout by a tread.
+data Link { from: Partial, to: Partial }
 
 // Returns the windows that each tread has in some layout that fits the trials.
 pub fn possible_windows(frame: Frame, treads: Size, trials: [Trial]) -> List<Set<Window>> {
@@ -55,64 +55,65 @@ pub fn can_explain(frame: Frame, treads: Size, trials: [Trial]) -> Bool {
   not possible_windows(frame, treads, trials)[0].is_empty()
 }
 
-// Returns a trellis with one path for each layout that fits the trials. Each fork is a guess.
+// Returns a trellis with one path for each layout that fits the trials. Each fork is a partial
+// layout.
 pub fn build_trellis(frame: Frame, treads: Size, trials: [Trial]) -> Trellis {
   proved require 0 < treads <= max_treads and stay_within(trials, treads)
   claim result.treads() == treads
   claim result.layouts == layouts_from([], frame, treads).filter(layout => explains(layout, trials))
 
-  guesses = kept_guesses(frame, treads, trials)
+  partials = kept_partials(frame, treads, trials)
   var levels = List<List<Fork>>()
   for i in 0..treads {
     invariant levels.size == i
-      and every level in 0..i { are_forks_of(levels[level], guesses, level, frame, trials) }
+      and every level in 0..i { are_forks_of(levels[level], partials, level, frame, trials) }
 
-    levels.push(guesses[i].map(guess => guess.fork(frame, i + 1, trials, guesses[i + 1])))
+    levels.push(partials[i].map(partial => partial.fork(frame, i + 1, trials, partials[i + 1])))
   }
 
-  levels.push(List.filled(guesses[treads].size, Fork { branches: [] }))
-  proof has_each_layout(levels, guesses, frame, trials)
+  levels.push(List.filled(partials[treads].size, Fork { branches: [] }))
+  proof has_each_layout(levels, partials, frame, trials)
   Trellis(
     levels,
     proof_only(layouts_from([], frame, treads).filter(layout => explains(layout, trials))),
   )
 }
 
-// Returns the guesses that both sweeps keep, for the hall and then for each tread.
-fn kept_guesses(frame: Frame, treads: Size, trials: [Trial]) -> List<Set<Guess>> {
+// Returns the partial layouts that both sweeps keep, for the hall and then for each tread.
+fn kept_partials(frame: Frame, treads: Size, trials: [Trial]) -> List<Set<Partial>> {
   proved require treads > 0 and stay_within(trials, treads)
   claim result.size == treads + 1 and span_the_stairs(result, frame, trials)
 
   layers = sweep_down(sweep_up(frame, treads, trials))
-  guesses = List.filled_by(treads + 1, tread => if tread == 0 {
-    Set.of([Guess.hall(trials)])
+  partials = List.filled_by(treads + 1, tread => if tread == 0 {
+    Set.of([Partial.hall(trials)])
   } else {
     ends(layers[tread - 1])
   })
 
   prove every i, links in layers {
-    every link in links { guesses[i + 1].has(link.to) }
+    every link in links { partials[i + 1].has(link.to) }
   }
 
   prove every tread in 1..=treads {
-    every guess in guesses[tread] {
-      any link in layers[tread - 1] { link.to == guess }
+    every partial in partials[tread] {
+      any link in layers[tread - 1] { link.to == partial }
     }
   }
 
-  guesses
+  partials
 }
 
-fn ends(links: [Link]) -> Set<Guess> {
+fn ends(links: [Link]) -> Set<Partial> {
   claim every link in links { result.has(link.to) }
-  claim every guess in result {
-    any link in links { link.to == guess }
+  claim every partial in result {
+    any link in links { link.to == partial }
   }
 
   Set.of(links.map(link => link.to))
 }
 
-fn Guess.fork(self, frame: Frame, tread: Tread, trials: [Trial], above: Set<Guess>) -> Fork {
+fn Partial.fork(self, frame: Frame, tread: Tread, trials: [Trial], above: Set<Partial>) -> Fork {
   proved require @has_counts(trials)
   claim @branches_to(result.branches, frame.rows(), tread, trials, above)
 
@@ -128,8 +129,8 @@ fn Guess.fork(self, frame: Frame, tread: Tread, trials: [Trial], above: Set<Gues
   Fork { branches }
 }
 
-fn Guess.hall(trials: [Trial]) -> Guess {
-  Guess { one_below: no_row, top: no_row, unexplained: trials.map(trial => trial.creaks) }
+fn Partial.hall(trials: [Trial]) -> Partial {
+  Partial { one_below: no_row, top: no_row, unexplained: trials.map(trial => trial.creaks) }
 }
 
 fn sweep_up(frame: Frame, treads: Size, trials: [Trial]) -> List<List<Link>> {
@@ -142,48 +143,48 @@ fn sweep_up(frame: Frame, treads: Size, trials: [Trial]) -> List<List<Link>> {
 
   claim are_laid_right(result, frame, trials) and lead_down(result, trials)
 
-  var guesses: List<Guess> = [Guess.hall(trials)], layers = List<List<Link>>()
+  var partials: List<Partial> = [Partial.hall(trials)], layers = List<List<Link>>()
   for i in 0..treads {
     invariant layers.size == i
     invariant every layout: List<Row> {
       if is_layout(layout, frame, treads) and explains(layout, trials) {
-        has_path(layers, layout, trials) and has_guess(guesses, layout, i, trials)
+        has_path(layers, layout, trials) and has_partial(partials, layout, i, trials)
       }
     }
 
-    // Each guess was reached from the hall, by rows that the frame allows.
+    // Each partial layout was reached from the hall, by rows that the frame allows.
     invariant are_laid_right(layers, frame, trials) and lead_down(layers, trials)
-    invariant every guess in guesses {
-      guess.has_counts(trials) and guess.is_reached(layers, i, trials)
+    invariant every partial in partials {
+      partial.has_counts(trials) and partial.is_reached(layers, i, trials)
     }
 
-    links = extend_all(guesses, frame, i + 1, trials)
-    guesses = Set.of(links.map(link => link.to)).into_list()
+    links = extend_all(partials, frame, i + 1, trials)
+    partials = Set.of(links.map(link => link.to)).into_list()
     layers.push(links)
   }
 
   layers
 }
 
-fn extend_all(guesses: [Guess], frame: Frame, tread: Tread, trials: [Trial]) -> List<Link> {
-  proved require every guess in guesses { guess.has_counts(trials) }
+fn extend_all(partials: [Partial], frame: Frame, tread: Tread, trials: [Trial]) -> List<Link> {
+  proved require every partial in partials { partial.has_counts(trials) }
   claim every layout: List<Row> {
-    if frame.allows(row_at(layout, tread)) and has_guess(guesses, layout, tread - 1, trials) {
+    if frame.allows(row_at(layout, tread)) and has_partial(partials, layout, tread - 1, trials) {
       has_link(result, layout, tread, trials)
     }
   }
 
   claim every link in result {
-    guesses.has(link.from) and link.is_laid_right(frame, tread, trials)
+    partials.has(link.from) and link.is_laid_right(frame, tread, trials)
   }
 
   var links = List<Link>()
-  for guess in guesses { links.append(guess.links(frame, tread, trials)) }
+  for partial in partials { links.append(partial.links(frame, tread, trials)) }
 
   links
 }
 
-fn Guess.links(self, frame: Frame, tread: Tread, trials: [Trial]) -> List<Link> {
+fn Partial.links(self, frame: Frame, tread: Tread, trials: [Trial]) -> List<Link> {
   proved require @has_counts(trials)
   claim every layout: List<Row> {
     if frame.allows(row_at(layout, tread)) and @describes(layout, tread - 1, trials) {
@@ -211,9 +212,11 @@ fn Guess.links(self, frame: Frame, tread: Tread, trials: [Trial]) -> List<Link> 
   links
 }
 
-fn Guess.window(self, top: Row) -> Window { Window { two_below: @one_below, one_below: @top, top } }
+fn Partial.window(self, top: Row) -> Window {
+  Window { two_below: @one_below, one_below: @top, top }
+}
 
-fn Guess.extend(self, row: Row, tread: Tread, trials: [Trial]) -> Guess {
+fn Partial.extend(self, row: Row, tread: Tread, trials: [Trial]) -> Partial {
   proved require @has_counts(trials)
   claim result.unexplained.size == trials.size
   claim every layout: List<Row> {
@@ -232,10 +235,10 @@ fn Guess.extend(self, row: Row, tread: Tread, trials: [Trial]) -> Guess {
       - trials[i].steps.count(step => step.upper_tread() == tread and window.creaks(step))
   })
 
-  Guess { one_below: @top, top: row, unexplained }
+  Partial { one_below: @top, top: row, unexplained }
 }
 
-fn Guess.can_add_up(self, tread: Tread, trials: [Trial]) -> Bool {
+fn Partial.can_add_up(self, tread: Tread, trials: [Trial]) -> Bool {
   proved require @unexplained.size == trials.size
   claim if result { @has_counts(trials) }
   claim every layout: List<Row> {
@@ -256,7 +259,7 @@ fn sweep_down(take layers: List<List<Link>>) -> List<List<Link>> {
   }
 
   // Every dead end is dropped, and each link that's left still leads down to the hall.
-  claim are_among(result, old layers) and lead_up(result, 1)
+  claim are_kept_from(result, old layers) and lead_up(result, 1)
   claim every trials: List<Trial> {
     if lead_down(old layers, trials) { lead_down(result, trials) }
   }
@@ -266,7 +269,7 @@ fn sweep_down(take layers: List<List<Link>>) -> List<List<Link>> {
       if has_path(old layers, layout, trials) { has_path(layers, layout, trials) }
     }
 
-    invariant are_among(layers, old layers) and lead_up(layers, i)
+    invariant are_kept_from(layers, old layers) and lead_up(layers, i)
     invariant every trials: List<Trial> {
       if lead_down(old layers, trials) { lead_down(layers, trials) }
     }

@@ -134,7 +134,7 @@ pub proof fn has_a_chance(game: Game) {
 
 pub type Ending =
   | heard(creaks: Size)
-  | lucky(guesses: Size)  // silent, though the notebook hadn't proved this many of the steps
+  | lucky(unproved: Size)  // silent, though the notebook hadn't proved this many of the steps
   | flawless
 
 // A climb that has been made. It's the only way for the beams to leave a Game.
@@ -157,8 +157,8 @@ pub fn Game.climb(self, climb: [Board]) -> Night {
   }
 
   // What's left to luck is just the steps that the trials don't prove safe.
-  claim if succeeds and result.ending is :lucky(left_to_luck) {
-    left_to_luck == @notebook.unproved_along(climb)
+  claim if succeeds and result.ending is :lucky(unproved) {
+    unproved == @notebook.unproved_along(climb)
   }
 
   // No game is lost from the start.
@@ -167,11 +167,11 @@ pub fn Game.climb(self, climb: [Board]) -> Night {
   stride.check_climb(climb, @house.treads)
 
   heard = @stairs.count_creaks(climb)
-  guesses = @notebook.count_risks(climb)
+  unproved = @notebook.count_unproved(climb)
   ending: Ending = if heard > 0 {
     :heard(heard)
-  } else if guesses > 0 {
-    :lucky(guesses)
+  } else if unproved > 0 {
+    :lucky(unproved)
   } else {
     :flawless
   }

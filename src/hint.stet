@@ -10,25 +10,25 @@ part proofs/hint
 // `shares` has the share of the ways for each total, from 0 creaks up.
 pub type Hint = trial(run: List<Board>, shares: List<Share>) | needless | too_late
 
-pub fn advise(ways: Trellis, trials_left: Int) -> Hint {
-  proved require ways.treads() >= 2
-  claim result.suits(route.best(ways), ways.layouts, trials_left)
-  claim if result is :trial(run, _) { is_run(run, ways.treads()) }
+pub fn advise(trellis: Trellis, trials_left: Int) -> Hint {
+  proved require trellis.treads() >= 2
+  claim result.suits(route.best(trellis), trellis.layouts, trials_left)
+  claim if result is :trial(run, _) { is_run(run, trellis.treads()) }
 
   // Unless every climb is sure to creak, the total can't be told in advance.
-  claim if result is :trial(run, _) and route.best(ways).odds.part > 0 {
-    is_in_doubt(ways.layouts, run)
+  claim if result is :trial(run, _) and route.best(trellis).odds.part > 0 {
+    is_in_doubt(trellis.layouts, run)
   }
 
-  best = route.best(ways)
+  best = route.best(trellis)
   if best.odds.part == best.odds.whole { return :needless }
   if trials_left == 0 { return :too_late }
 
-  proof has_a_run(best, ways.layouts, ways.treads())
-  run = most_telling(runs_along(best.climb), ways)
-  tally = ways.tally(steps_along(run))
-  proof tallies_alike(ways.layouts, run)
-  proof leaves_doubt(run, best, ways.layouts, ways.treads())
+  proof has_a_run(best, trellis.layouts, trellis.treads())
+  run = most_telling(runs_along(best.climb), trellis)
+  tally = trellis.tally(steps_along(run))
+  proof tallies_alike(trellis.layouts, run)
+  proof leaves_doubt(run, best, trellis.layouts, trellis.treads())
   :trial(run, tally.map(part => Share { part, whole: best.odds.whole }))
 }
 
@@ -139,21 +139,21 @@ fn lengthen(run: [Board], steps: [Step]) -> List<List<Board>> {
 }
 
 // Returns the run whose commonest total occurs in the fewest ways.
-fn most_telling(runs: [List<Board>], ways: Trellis) -> List<Board> {
-  proved require runs.size > 0 and every run in runs { is_run(run, ways.treads()) }
-  claim runs.has(result) and every run in runs { not beats(run, result, ways.layouts) }
+fn most_telling(runs: [List<Board>], trellis: Trellis) -> List<Board> {
+  proved require runs.size > 0 and every run in runs { is_run(run, trellis.treads()) }
+  claim runs.has(result) and every run in runs { not beats(run, result, trellis.layouts) }
 
   var counted = Map<List<Step>, Int>()
-  var leader = runs[0], fewest = count_commonest(leader, ways, edit counted)
+  var leader = runs[0], fewest = count_commonest(leader, trellis, edit counted)
   for at, run in runs {
-    invariant are_counted_right(counted, ways)
+    invariant are_counted_right(counted, trellis)
       and runs.has(leader)
-      and fewest == commonest(ways.layouts, leader)
-    invariant every i in 0..at { not beats(runs[i], leader, ways.layouts) }
+      and fewest == commonest(trellis.layouts, leader)
+    invariant every i in 0..at { not beats(runs[i], leader, trellis.layouts) }
 
-    count = count_commonest(run, ways, edit counted)
+    count = count_commonest(run, trellis, edit counted)
     if count < fewest or (count == fewest and stride.wins_tie(run, leader)) {
-      prove every i in 0..at { not beats(runs[i], run, ways.layouts) } by {
+      prove every i in 0..at { not beats(runs[i], run, trellis.layouts) } by {
         stride.ties_are_ordered(runs[i], run, leader)
       }
 
@@ -165,16 +165,16 @@ fn most_telling(runs: [List<Board>], ways: Trellis) -> List<Board> {
 }
 
 // Most runs take the same steps as another, in a different order, so they share one count.
-fn count_commonest(run: [Board], ways: Trellis, edit counted: Map<List<Step>, Int>) -> Int {
-  proved require is_run(run, ways.treads()) and are_counted_right(counted, ways)
-  claim result == commonest(ways.layouts, run) and are_counted_right(counted, ways)
+fn count_commonest(run: [Board], trellis: Trellis, edit counted: Map<List<Step>, Int>) -> Int {
+  proved require is_run(run, trellis.treads()) and are_counted_right(counted, trellis)
+  claim result == commonest(trellis.layouts, run) and are_counted_right(counted, trellis)
 
   steps = steps_along(run).map(step => step.upward()).sorted_by(step => step.to.tread)
-  proof order_is_ignored(ways.layouts, run, steps)
+  proof order_is_ignored(trellis.layouts, run, steps)
   if counted.get(steps) is some(known) { return known }
 
-  count = ways.tally(steps).max() else never
-  prove count == commonest_over(ways.layouts, steps)
+  count = trellis.tally(steps).max() else never
+  prove count == commonest_over(trellis.layouts, steps)
   counted[steps] = count
   count
 }

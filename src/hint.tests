@@ -39,16 +39,16 @@ test "a hint is the best of all trials on the best route, by a count of every la
     layouts.retain(layout => model_total(layout, walked) == creaks)
     trials.push(Trial { steps: walked, creaks })
 
-    ways = Notebook(frame, model_treads, trials).trellis()
-    climb = route.best(ways).climb
+    trellis = Notebook(frame, model_treads, trials).trellis()
+    climb = route.best(trellis).climb
     if model_tally(layouts, climb)[0] == layouts.size {
-      expect advise(ways, 1) == :needless and advise(ways, 0) == :needless
+      expect advise(trellis, 1) == :needless and advise(trellis, 0) == :needless
       continue
     }
 
     runs = model_runs(climb).sorted_by(run => (model_tally(layouts, run).sorted()[4], tie_key(run)))
     shares = model_tally(layouts, runs[0]).map(part => Share { part, whole: layouts.size })
-    expect advise(ways, 1) == :trial(runs[0], shares) and advise(ways, 0) == :too_late
+    expect advise(trellis, 1) == :trial(runs[0], shares) and advise(trellis, 0) == :too_late
     expect shares.count(share => share.part > 0) > 1
   }
 }

@@ -118,7 +118,7 @@ pub spec fn Notebook.unproved_along(self, boards: [Board]) -> Int {
 }
 
 // Counts the steps that aren't marked safe.
-pub fn Notebook.count_risks(self, boards: [Board]) -> Size {
+pub fn Notebook.count_unproved(self, boards: [Board]) -> Size {
   proved require is_walk(boards, @treads)
   claim result == @unproved_along(boards)
   claim (result == 0) == stride.steps_along(boards).all(step => @mark(step) is :safe)

@@ -7,7 +7,7 @@
 import ./beams { Row, count_silent }
 import ./share { Share }
 import ./stride { Board, Side, Step, Tread, comes_first, is_climb, is_step_up, steps_along }
-import ./trellis { Trellis }
+import ./trellis { Trellis, are_among, count_paths }
 
 part proofs/route
 
@@ -21,18 +21,18 @@ data Attempt { boards: List<Board>, level: Size, arrivals: List<Int>, ceiling: I
 // For each step up, the ceiling for taking it after one path to each fork on its lower level.
 type Ceilings = Map<Step, List<Int>>
 
-pub fn best(ways: Trellis) -> Route {
-  proved require ways.treads() >= 2
-  claim result.is_best(ways.layouts, ways.treads())
+pub fn best(trellis: Trellis) -> Route {
+  proved require trellis.treads() >= 2
+  claim result.is_best(trellis.layouts, trellis.treads())
 
-  climb = search(ways)
-  odds = ways.odds(steps_along(climb))
+  climb = search(trellis)
+  odds = trellis.odds(steps_along(climb))
   prove every other: List<Board> {
-    if is_climb(other, ways.treads()) {
-      silent_paths(ways, other) == count_silent(ways.layouts, other)
+    if is_climb(other, trellis.treads()) {
+      silent_paths(trellis, other) == count_silent(trellis.layouts, other)
     }
   } by {
-    paths_are_ways(ways, other)
+    paths_are_ways(trellis, other)
   }
 
   Route { climb, odds }
@@ -51,62 +51,62 @@ pub spec fn Route.is_best(self, layouts: [List<Row>], treads: Int) -> Bool {
     }
 }
 
-fn search(ways: Trellis) -> List<Board> {
-  proved require ways.treads() >= 2
-  claim is_climb(result, ways.treads()) and leaves_no_rival([], result, ways)
+fn search(trellis: Trellis) -> List<Board> {
+  proved require trellis.treads() >= 2
+  claim is_climb(result, trellis.treads()) and leaves_no_rival([], result, trellis)
 
-  ceilings = find_ceilings(ways)
-  var leader = List.filled_by(ways.treads(), i => Board { tread: i + 1, side: :left })
-  var most = count_silent_paths(leader, ways)
-  var pending = first_attempts(ways, ceilings)
+  ceilings = find_ceilings(trellis)
+  var leader = List.filled_by(trellis.treads(), i => Board { tread: i + 1, side: :left })
+  var most = count_silent_paths(leader, trellis)
+  var pending = first_attempts(trellis, ceilings)
   while not pending.is_empty() {
     // The leader is a real climb, and `most` is its exact count.
-    invariant is_climb(leader, ways.treads()) and most == silent_paths(ways, leader)
+    invariant is_climb(leader, trellis.treads()) and most == silent_paths(trellis, leader)
 
     // Any climb that would beat it begins with a pending attempt.
-    invariant are_sound(pending, ways) and leaves_no_rival(pending, leader, ways)
-    decreases work_left(pending, ways.treads())
+    invariant are_sound(pending, trellis) and leaves_no_rival(pending, leader, trellis)
+    decreases work_left(pending, trellis.treads())
 
     spec before = pending
     spec earlier_leader = leader
     attempt = pending.pop() else never
-    proof sets_aside(before, pending, attempt, leader, most, ways)
+    proof sets_aside(before, pending, attempt, leader, most, trellis)
 
-    if attempt.is_hopeless(most, leader.size, ways.treads()) { continue }
+    if attempt.is_hopeless(most, leader.size, trellis.treads()) { continue }
 
-    if attempt.foot().is_near_landing(ways.treads()) {
-      silent = count_silent_paths(attempt.boards, ways)
+    if attempt.foot().is_near_landing(trellis.treads()) {
+      silent = count_silent_paths(attempt.boards, trellis)
       if silent > most or (silent == most and stride.wins_tie(attempt.boards, leader)) {
         (leader, most) = (attempt.boards, silent)
       }
     }
 
-    onward = attempt.extend(ways, ceilings)
-    proof follows_up(before, pending, attempt, onward, earlier_leader, leader, ways)
+    onward = attempt.extend(trellis, ceilings)
+    proof follows_up(before, pending, attempt, onward, earlier_leader, leader, trellis)
     pending.append(onward)
   }
 
   leader
 }
 
-fn count_silent_paths(climb: [Board], ways: Trellis) -> Size {
-  proved require is_climb(climb, ways.treads())
-  claim result == silent_paths(ways, climb)
+fn count_silent_paths(climb: [Board], trellis: Trellis) -> Size {
+  proved require is_climb(climb, trellis.treads())
+  claim result == silent_paths(trellis, climb)
 
-  ways.count_silent(steps_along(climb))
+  trellis.count_silent(steps_along(climb))
 }
 
 // Attempts are listed with the most promising last. Trying it first lets more be given up.
-fn first_attempts(ways: Trellis, ceilings: Ceilings) -> List<Attempt> {
-  proved require ways.treads() >= 2 and cover_from(ceilings, 1, ways)
-  claim are_sound(result, ways)
+fn first_attempts(trellis: Trellis, ceilings: Ceilings) -> List<Attempt> {
+  proved require trellis.treads() >= 2 and cover_from(ceilings, 1, trellis)
+  claim are_sound(result, trellis)
   claim every climb: List<Board> {
-    if is_climb(climb, ways.treads()) { lead_to(result, climb) }
+    if is_climb(climb, trellis.treads()) { lead_to(result, climb) }
   } by {
     prove (boards_on(1) + boards_on(2)).has(climb[0])
   }
 
-  starts = (boards_on(1) + boards_on(2)).map(board => Attempt.start(board, ways, ceilings))
+  starts = (boards_on(1) + boards_on(2)).map(board => Attempt.start(board, trellis, ceilings))
   starts.sorted_by(start => start.ceiling)
 }
 
@@ -116,11 +116,11 @@ fn boards_on(tread: Tread) -> List<Board> {
   Side.all.map(side => Board { tread, side })
 }
 
-fn Attempt.start(board: Board, ways: Trellis, ceilings: Ceilings) -> Attempt {
-  proved require board.tread <= 2 <= ways.treads() and cover_from(ceilings, 1, ways)
-  claim result.boards == [board] and result.is_sound(ways)
+fn Attempt.start(board: Board, trellis: Trellis, ceilings: Ceilings) -> Attempt {
+  proved require board.tread <= 2 <= trellis.treads() and cover_from(ceilings, 1, trellis)
+  claim result.boards == [board] and result.is_sound(trellis)
 
-  ceiling = ways.carry_down(ceilings_on(board, ways, ceilings), board.tread, 0, [])[0]
+  ceiling = trellis.carry_down(ceilings_on(board, trellis, ceilings), board.tread, 0, [])[0]
   Attempt { boards: [board], level: 0, arrivals: [1], ceiling }
 }
 
@@ -134,82 +134,84 @@ fn Attempt.is_hopeless(self, most: Int, leader_boards: Size, treads: Size) -> Bo
   @ceiling == 0 or @ceiling < most or (@ceiling == most and highest_reach < treads - 1)
 }
 
-fn Attempt.extend(self, ways: Trellis, ceilings: Ceilings) -> List<Attempt> {
-  proved require @is_sound(ways) and cover_from(ceilings, 1, ways)
-  claim are_sound(result, ways) and @is_replaced_by(result, ways.treads())
+fn Attempt.extend(self, trellis: Trellis, ceilings: Ceilings) -> List<Attempt> {
+  proved require @is_sound(trellis) and cover_from(ceilings, 1, trellis)
+  claim are_sound(result, trellis) and @is_replaced_by(result, trellis.treads())
 
-  arrivals = ways.carry_up(@arrivals, @level, @foot().tread, steps_along(@boards))
+  arrivals = trellis.carry_up(@arrivals, @level, @foot().tread, steps_along(@boards))
   arrived = Attempt { ..self, level: @foot().tread, arrivals }
   prove every climb: List<Board> {
-    if @boards.is_prefix_of(climb) { trellis.are_among(steps_along(@boards), steps_along(climb)) }
+    if @boards.is_prefix_of(climb) { are_among(steps_along(@boards), steps_along(climb)) }
   } by {
     shares_steps(@boards, climb)
   }
 
-  prove arrived.is_sound(ways)
-  steps = @foot().steps_up(ways.treads())
-  onward = steps.map(step => arrived.take_step(step, ways, ceilings))
-  proof misses_no_step(self, steps, onward, ways.treads())
+  prove arrived.is_sound(trellis)
+  steps = @foot().steps_up(trellis.treads())
+  onward = steps.map(step => arrived.take_step(step, trellis, ceilings))
+  proof misses_no_step(self, steps, onward, trellis.treads())
   onward.sorted_by(next => next.ceiling)
 }
 
-fn Attempt.take_step(self, step: Step, ways: Trellis, ceilings: Ceilings) -> Attempt {
-  proved require @is_sound(ways) and cover_from(ceilings, 1, ways)
+fn Attempt.take_step(self, step: Step, trellis: Trellis, ceilings: Ceilings) -> Attempt {
+  proved require @is_sound(trellis) and cover_from(ceilings, 1, trellis)
   proved require step.from == @foot()
     and @level == step.from.tread
-    and is_step_up(step, ways.treads())
-  claim result.boards == @boards + [step.to] and result.is_sound(ways)
+    and is_step_up(step, trellis.treads())
+  claim result.boards == @boards + [step.to] and result.is_sound(trellis)
 
   boards = @boards + [step.to]
   prove every climb: List<Board> {
     if boards.is_prefix_of(climb) { @boards.is_prefix_of(climb) and steps_along(climb).has(step) }
   }
 
-  Attempt { ..self, boards, ceiling: ways.join(@arrivals, ceilings[step], @level) }
+  Attempt { ..self, boards, ceiling: trellis.join(@arrivals, ceilings[step], @level) }
 }
 
-fn find_ceilings(ways: Trellis) -> Ceilings {
-  claim cover_from(result, 1, ways)
+fn find_ceilings(trellis: Trellis) -> Ceilings {
+  claim cover_from(result, 1, trellis)
 
-  steps = stride.all_steps_up(ways.treads())
+  steps = stride.all_steps_up(trellis.treads())
   var ceilings = Ceilings()
   for at, step in reverse steps {
-    invariant every i in at..steps.size { cover(ceilings, steps[i], ways) }
+    invariant every i in at..steps.size { cover(ceilings, steps[i], trellis) }
 
-    ceilings[step] = ceilings_for(step, ways, ceilings)
+    ceilings[step] = ceilings_for(step, trellis, ceilings)
   }
 
   ceilings
 }
 
-fn ceilings_for(step: Step, ways: Trellis, ceilings: Ceilings) -> List<Int> {
-  proved require is_step_up(step, ways.treads()) and cover_from(ceilings, step.to.tread, ways)
-  claim are_ceilings_for(result, step, ways)
+fn ceilings_for(step: Step, trellis: Trellis, ceilings: Ceilings) -> List<Int> {
+  proved require is_step_up(step, trellis.treads()) and cover_from(ceilings, step.to.tread, trellis)
+  claim are_ceilings_for(result, step, trellis)
 
-  ways.carry_down(ceilings_on(step.to, ways, ceilings), step.to.tread, step.from.tread, [step])
+  trellis.carry_down(ceilings_on(step.to, trellis, ceilings), step.to.tread, step.from.tread, [
+    step,
+  ])
 }
 
-fn ceilings_on(board: Board, ways: Trellis, ceilings: Ceilings) -> List<Int> {
-  proved require board.tread <= ways.treads() and cover_from(ceilings, board.tread, ways)
-  claim ways.are_departures(result, board.tread)
+fn ceilings_on(board: Board, trellis: Trellis, ceilings: Ceilings) -> List<Int> {
+  proved require board.tread <= trellis.treads() and cover_from(ceilings, board.tread, trellis)
+  claim trellis.are_departures(result, board.tread)
   claim every climb: List<Board> {
-    if is_climb(climb, ways.treads()) and climb.has(board) {
-      ways.are_ceilings(result, board.tread, steps_along(climb))
+    if is_climb(climb, trellis.treads()) and climb.has(board) {
+      trellis.are_ceilings(result, board.tread, steps_along(climb))
     }
   }
 
-  top = ways.treads()
+  top = trellis.treads()
   if board.is_near_landing(top) {
-    return ways.carry_down(List.filled(ways.levels[top].size, 1), top, board.tread, [])
+    return trellis.carry_down(List.filled(trellis.levels[top].size, 1), top, board.tread, [])
   }
 
   steps = board.steps_up(top)
-  var highest = List.filled(ways.levels[board.tread].size, 0)
+  var highest = List.filled(trellis.levels[board.tread].size, 0)
   for at, step in steps {
-    invariant ways.are_departures(highest, board.tread)
-    invariant every i in 0..at { are_ceilings_for(highest, steps[i], ways) }
+    invariant trellis.are_departures(highest, board.tread)
+    invariant every i in 0..at { are_ceilings_for(highest, steps[i], trellis) }
 
-    prove cover(ceilings, step, ways)
+    prove cover(ceilings, step, trellis)
     onward = ceilings[step]
     highest = List.filled_by(highest.size, fork => max(highest[fork], onward[fork]))
   }

@@ -192,8 +192,8 @@ fn play_night(game: Game, climb: [Board]) -> Text {
 
   night = game.climb(climb)
   proof beams.steps_count_alike(game.notebook.ways(), climb, stride.steps_along(climb), 0)
-  ways = game.notebook.trellis()
-  lesson = story.lesson(ways.odds(stride.steps_along(climb)), route.best(ways), game.hints)
+  trellis = game.notebook.trellis()
+  lesson = story.lesson(trellis.odds(stride.steps_along(climb)), route.best(trellis), game.hints)
   "{story.climb(night)}\n\n{chart.beams(night)}\n\n{story.verdict(night)}\n\n{lesson}"
 }
 

@@ -300,8 +300,8 @@ fn footfall(place: Str, moment: Str) -> Text { "  {place.pad_end(14)}{moment}" }
 
 pub fn verdict(night: Night) -> Text {
   claim result.starts_with("FLAWLESS.") == (night.ending is :flawless)
-  claim if night.ending is :lucky(guesses) {
-    result.starts_with("UNHEARD. A silent climb, with {guesses.with_commas()} step")
+  claim if night.ending is :lucky(unproved) {
+    result.starts_with("UNHEARD. A silent climb, with {unproved.with_commas()} step")
   }
 
   claim if night.ending is :heard(creaks) {
@@ -311,8 +311,8 @@ pub fn verdict(night: Night) -> Text {
 
   match night.ending {
     :flawless => "FLAWLESS. A silent climb, and you'd proved every step of it."
-    :lucky(guesses) =>
-      "UNHEARD. A silent climb, with {guesses.with_noun("step", "steps")} left to luck."
+    :lucky(unproved) =>
+      "UNHEARD. A silent climb, with {unproved.with_noun("step", "steps")} left to luck."
     :heard(creaks) => """
       GROUNDED, by {creaks.with_noun("creak", "creaks")}. This climb would have been silent:
         {board_names(night.stairs.way_up)}

@@ -3,22 +3,22 @@
 // layout.
 part of deduction
 
-spec fn Guess.is_hall(self, trials: [Trial]) -> Bool {
+spec fn Partial.is_hall(self, trials: [Trial]) -> Bool {
   @one_below == no_row
     and @top == no_row
     and every i, trial in trials { @unexplained.get(i) == trial.creaks }
 }
 
-spec fn Guess.has_counts(self, trials: [Trial]) -> Bool {
+spec fn Partial.has_counts(self, trials: [Trial]) -> Bool {
   @unexplained.size == trials.size and every creaks in @unexplained { creaks >= 0 }
 }
 
-spec fn Guess.explains_all(self, trials: [Trial]) -> Bool {
+spec fn Partial.explains_all(self, trials: [Trial]) -> Bool {
   every i in 0..trials.size { @unexplained.get(i) == 0 }
 }
 
-// This guess is `below` with one more tread, less the creaks that the tread explains.
-spec fn Guess.follows(self, below: Guess, tread: Int, trials: [Trial]) -> Bool {
+// This partial layout is `below` with one more tread, less the creaks that the tread explains.
+spec fn Partial.follows(self, below: Partial, tread: Int, trials: [Trial]) -> Bool {
   window = below.window(@top)
   @one_below == below.top and every i, trial in trials {
     @unexplained.get(i) is some(after)
@@ -41,13 +41,13 @@ spec fn are_laid_right(layers: [List<Link>], frame: Frame, trials: [Trial]) -> B
   }
 }
 
-spec fn are_among(kept: [List<Link>], layers: [List<Link>]) -> Bool {
+spec fn are_kept_from(kept: [List<Link>], layers: [List<Link>]) -> Bool {
   kept.size == layers.size and every i, links in kept {
     every link in links { layers[i].has(link) }
   }
 }
 
-spec fn Guess.is_reached(self, layers: [List<Link>], tread: Int, trials: [Trial]) -> Bool {
+spec fn Partial.is_reached(self, layers: [List<Link>], tread: Int, trials: [Trial]) -> Bool {
   if 1 <= tread <= layers.size {
     any link in layers[tread - 1] { link.to == self }
   } else {

@@ -3,33 +3,33 @@
 // if no such layout has it.
 part of deduction
 
-// They run from the hall to guesses that explain everything, and miss no layout that fits.
-spec fn span_the_stairs(guesses: [Set<Guess>], frame: Frame, trials: [Trial]) -> Bool {
-  treads = guesses.size - 1
+// They run from the hall to partial layouts that explain everything, and miss no layout that fits.
+spec fn span_the_stairs(partials: [Set<Partial>], frame: Frame, trials: [Trial]) -> Bool {
+  treads = partials.size - 1
   treads >= 0
-    and guesses[0].size == 1
-    and guesses[0].key_at(0).is_hall(trials)
-    and (every level in guesses {
-      every guess in level { guess.has_counts(trials) }
+    and partials[0].size == 1
+    and partials[0].key_at(0).is_hall(trials)
+    and (every level in partials {
+      every partial in level { partial.has_counts(trials) }
     })
-    and (every guess in guesses[treads] { guess.explains_all(trials) })
+    and (every partial in partials[treads] { partial.explains_all(trials) })
     and every layout: List<Row> {
       if is_layout(layout, frame, treads) and explains(layout, trials) {
-        every tread in 1..guesses.size {
-          any guess in guesses[tread] { guess.describes(layout, tread, trials) }
+        every tread in 1..partials.size {
+          any partial in partials[tread] { partial.describes(layout, tread, trials) }
         }
       }
     }
 }
 
-// There's one branch for each of these rows that extends this guess to one of those above.
-spec fn Guess.branches_to(
+// There's one branch for each of these rows that extends this partial layout to one of those above.
+spec fn Partial.branches_to(
   self,
   branches: [Branch],
   rows: [Row],
   tread: Int,
   trials: [Trial],
-  above: Set<Guess>,
+  above: Set<Partial>,
 ) -> Bool {
   (every branch in branches {
     rows.has(branch.window.top)
@@ -41,7 +41,7 @@ spec fn Guess.branches_to(
     and every layout: List<Row> {
       if rows.has(row_at(layout, tread))
           and @describes(layout, tread - 1, trials)
-          and (any guess in above { guess.describes(layout, tread, trials) }) {
+          and (any partial in above { partial.describes(layout, tread, trials) }) {
         has_row(branches, row_at(layout, tread))
       }
     }
@@ -59,34 +59,36 @@ spec fn have_distinct_rows(branches: [Branch]) -> Bool {
 
 spec fn are_forks_of(
   forks: [Fork],
-  guesses: [Set<Guess>],
+  partials: [Set<Partial>],
   level: Int,
   frame: Frame,
   trials: [Trial],
 ) -> Bool {
-  0 <= level < guesses.size - 1 and forks.size == guesses[level].size and every at, fork in forks {
-    guesses[level].key_at(at)
-      .branches_to(fork.branches, frame.rows(), level + 1, trials, guesses[level + 1])
-  }
+  0 <= level < partials.size - 1
+    and forks.size == partials[level].size
+    and every at, fork in forks {
+      partials[level].key_at(at)
+        .branches_to(fork.branches, frame.rows(), level + 1, trials, partials[level + 1])
+    }
 }
 
 spec fn are_built_from(
   levels: [List<Fork>],
-  guesses: [Set<Guess>],
+  partials: [Set<Partial>],
   frame: Frame,
   trials: [Trial],
 ) -> Bool {
   treads = levels.size - 1
   0 <= treads <= max_treads
     and stay_within(trials, treads)
-    and guesses.size == levels.size
-    and span_the_stairs(guesses, frame, trials)
-    and levels[treads].size == guesses[treads].size
-    and every level in 0..treads { are_forks_of(levels[level], guesses, level, frame, trials) }
+    and partials.size == levels.size
+    and span_the_stairs(partials, frame, trials)
+    and levels[treads].size == partials[treads].size
+    and every level in 0..treads { are_forks_of(levels[level], partials, level, frame, trials) }
 }
 
-// This guess has all that matters about the rows in `laid`, for whether a layout fits.
-spec fn Guess.sums_up(self, laid: [Row], trials: [Trial]) -> Bool {
+// This partial layout has all that matters about the rows in `laid`, for whether a layout fits.
+spec fn Partial.sums_up(self, laid: [Row], trials: [Trial]) -> Bool {
   @one_below == row_at(laid, laid.size - 1)
     and @top == row_at(laid, laid.size)
     and @unexplained.size == trials.size
@@ -97,12 +99,12 @@ spec fn Guess.sums_up(self, laid: [Row], trials: [Trial]) -> Bool {
     }
 }
 
-proof fn hall_sums_up(hall: Guess, trials: [Trial]) {
+proof fn hall_sums_up(hall: Partial, trials: [Trial]) {
   require hall.is_hall(trials) and hall.has_counts(trials)
   claim hall.sums_up([], trials)
 }
 
-proof fn next_sums_up(below: Guess, next: Guess, laid: [Row], trials: [Trial]) {
+proof fn next_sums_up(below: Partial, next: Partial, laid: [Row], trials: [Trial]) {
   require below.sums_up(laid, trials)
     and next.follows(below, laid.size + 1, trials)
     and next.has_counts(trials)
@@ -145,7 +147,7 @@ proof fn row_splits_creaks(layout: [Row], laid: [Row], window: Window, steps: [S
 }
 
 proof fn splits_by_row(
-  guess: Guess,
+  partial: Partial,
   laid: [Row],
   frame: Frame,
   treads: Int,
@@ -154,7 +156,8 @@ proof fn splits_by_row(
   creaks: Int,
 ) {
   require laid.size < treads and are_steps(steps, treads)
-  require guess.one_below == row_at(laid, laid.size - 1) and guess.top == row_at(laid, laid.size)
+  require partial.one_below == row_at(laid, laid.size - 1)
+    and partial.top == row_at(laid, laid.size)
 
   spec tread = laid.size + 1
   claim count_onward(laid, frame, treads, trials, steps, creaks) == frame.rows().sum(
@@ -164,7 +167,7 @@ proof fn splits_by_row(
       treads,
       trials,
       steps,
-      creaks - creaks_onto(tread, guess.window(row), steps),
+      creaks - creaks_onto(tread, partial.window(row), steps),
     )
   )
 
@@ -184,14 +187,14 @@ proof fn splits_by_row(
         treads,
         trials,
         steps,
-        creaks - creaks_onto(tread, guess.window(row), steps),
+        creaks - creaks_onto(tread, partial.window(row), steps),
       )
   } by {
     prove every layout in layouts_from(laid + [row], frame, treads - tread) {
       creaks_above(layout, steps, laid.size)
-        == creaks_above(layout, steps, tread) + creaks_onto(tread, guess.window(row), steps)
+        == creaks_above(layout, steps, tread) + creaks_onto(tread, partial.window(row), steps)
     } by {
-      row_splits_creaks(layout, laid, guess.window(row), steps)
+      row_splits_creaks(layout, laid, partial.window(row), steps)
     }
   }
 }
@@ -219,7 +222,7 @@ proof fn sum_by_rows(branches: [Branch], frame: Frame, count: fn(Row) -> Int) {
 
 proof fn counts_onward(
   levels: [List<Fork>],
-  guesses: [Set<Guess>],
+  partials: [Set<Partial>],
   frame: Frame,
   trials: [Trial],
   laid: [Row],
@@ -230,22 +233,22 @@ proof fn counts_onward(
   spec treads = levels.size - 1
   spec level = laid.size
 
-  require are_built_from(levels, guesses, frame, trials) and are_steps(steps, treads)
-  require is_layout(laid, frame, level) and level <= treads and 0 <= at < guesses[level].size
-  require guesses[level].key_at(at).sums_up(laid, trials)
+  require are_built_from(levels, partials, frame, trials) and are_steps(steps, treads)
+  require is_layout(laid, frame, level) and level <= treads and 0 <= at < partials[level].size
+  require partials[level].key_at(at).sums_up(laid, trials)
 
   claim count_paths(levels, level, at, steps, creaks)
     == count_onward(laid, frame, treads, trials, steps, creaks)
 
   decreases levels.size - laid.size
 
-  guess = guesses[level].key_at(at)
+  partial = partials[level].key_at(at)
   if level == treads {
-    prove guess.describes(laid, level, trials)
+    prove partial.describes(laid, level, trials)
     return
   }
 
-  prove are_forks_of(levels[level], guesses, level, frame, trials)
+  prove are_forks_of(levels[level], partials, level, frame, trials)
   branches = levels[level][at].branches
   prove every branch in branches {
     count_paths(
@@ -261,13 +264,13 @@ proof fn counts_onward(
         treads,
         trials,
         steps,
-        creaks - creaks_onto(level + 1, guess.window(branch.window.top), steps),
+        creaks - creaks_onto(level + 1, partial.window(branch.window.top), steps),
       )
   } by {
-    next_sums_up(guess, guesses[level + 1].key_at(branch.to), laid, trials)
+    next_sums_up(partial, partials[level + 1].key_at(branch.to), laid, trials)
     counts_onward(
       levels,
-      guesses,
+      partials,
       frame,
       trials,
       laid + [branch.window.top],
@@ -277,13 +280,23 @@ proof fn counts_onward(
     )
   }
 
-  splits_by_branch(guess, branches, guesses[level + 1], laid, frame, treads, trials, steps, creaks)
+  splits_by_branch(
+    partial,
+    branches,
+    partials[level + 1],
+    laid,
+    frame,
+    treads,
+    trials,
+    steps,
+    creaks,
+  )
 }
 
 proof fn splits_by_branch(
-  guess: Guess,
+  partial: Partial,
   branches: [Branch],
-  above: Set<Guess>,
+  above: Set<Partial>,
   laid: [Row],
   frame: Frame,
   treads: Int,
@@ -294,8 +307,8 @@ proof fn splits_by_branch(
   spec tread = laid.size + 1
 
   require tread <= treads <= max_treads and are_steps(steps, treads)
-  require guess.sums_up(laid, trials)
-    and guess.branches_to(branches, frame.rows(), tread, trials, above)
+  require partial.sums_up(laid, trials)
+    and partial.branches_to(branches, frame.rows(), tread, trials, above)
   require every layout: List<Row> {
     if goes_on_from(layout, laid, frame, treads - laid.size) and explains(layout, trials) {
       any next in above { next.describes(layout, tread, trials) }
@@ -309,11 +322,11 @@ proof fn splits_by_branch(
       treads,
       trials,
       steps,
-      creaks - creaks_onto(tread, guess.window(branch.window.top), steps),
+      creaks - creaks_onto(tread, partial.window(branch.window.top), steps),
     )
   )
 
-  splits_by_row(guess, laid, frame, treads, trials, steps, creaks)
+  splits_by_row(partial, laid, frame, treads, trials, steps, creaks)
   sum_by_rows(
     branches,
     frame,
@@ -323,7 +336,7 @@ proof fn splits_by_branch(
       treads,
       trials,
       steps,
-      creaks - creaks_onto(tread, guess.window(row), steps),
+      creaks - creaks_onto(tread, partial.window(row), steps),
     ),
   )
   prove every row in frame.rows() {
@@ -334,7 +347,7 @@ proof fn splits_by_branch(
         treads,
         trials,
         steps,
-        creaks - creaks_onto(tread, guess.window(row), steps),
+        creaks - creaks_onto(tread, partial.window(row), steps),
       ) == 0
     }
   } by {
@@ -348,23 +361,23 @@ proof fn splits_by_branch(
 
 proof fn has_each_layout(
   levels: [List<Fork>],
-  guesses: [Set<Guess>],
+  partials: [Set<Partial>],
   frame: Frame,
   trials: [Trial],
 ) {
-  require are_built_from(levels, guesses, frame, trials)
+  require are_built_from(levels, partials, frame, trials)
 
   spec layouts = layouts_from([], frame, levels.size - 1).filter(layout => explains(layout, trials))
   claim trellis.are_joined(levels) and trellis.stand_for(levels, layouts)
 
-  hall_sums_up(guesses[0].key_at(0), trials)
+  hall_sums_up(partials[0].key_at(0), trials)
   prove every steps: List<Step>, creaks: Int {
     if are_steps(steps, levels.size - 1) {
       count_paths(levels, 0, 0, steps, creaks)
         == layouts.count(layout => steps.count(step => shares_beam(layout, step)) == creaks)
     }
   } by {
-    counts_onward(levels, guesses, frame, trials, [], 0, steps, creaks)
+    counts_onward(levels, partials, frame, trials, [], 0, steps, creaks)
     prove every layout in layouts_from([], frame, levels.size - 1) {
       creaks_above(layout, steps, 0) == steps.count(step => shares_beam(layout, step))
     }

@@ -2,15 +2,15 @@
 // each of those leads to the next, so the sweep down keeps them all.
 part of deduction
 
-// This is the guess that the layout is merged into, once `tread` has been laid.
-spec fn Guess.describes(self, layout: [Row], tread: Int, trials: [Trial]) -> Bool {
+// This is the partial layout that the layout is merged into, once `tread` has been laid.
+spec fn Partial.describes(self, layout: [Row], tread: Int, trials: [Trial]) -> Bool {
   @one_below == row_at(layout, tread - 1)
     and @top == row_at(layout, tread)
     and @unexplained == trials.map(trial => creaks_above(layout, trial.steps, tread))
 }
 
-spec fn has_guess(guesses: [Guess], layout: [Row], tread: Int, trials: [Trial]) -> Bool {
-  any guess in guesses { guess.describes(layout, tread, trials) }
+spec fn has_partial(partials: [Partial], layout: [Row], tread: Int, trials: [Trial]) -> Bool {
+  any partial in partials { partial.describes(layout, tread, trials) }
 }
 
 spec fn has_link(links: [Link], layout: [Row], tread: Int, trials: [Trial]) -> Bool {

@@ -48,8 +48,8 @@ spec fn commonest_over(layouts: [List<Row>], steps: [Step]) -> Int {
   max(max(low, high), count_giving(layouts, steps, 2))
 }
 
-spec fn are_counted_right(counted: Map<List<Step>, Int>, ways: Trellis) -> Bool {
-  every steps, count in counted { count == commonest_over(ways.layouts, steps) }
+spec fn are_counted_right(counted: Map<List<Step>, Int>, trellis: Trellis) -> Bool {
+  every steps, count in counted { count == commonest_over(trellis.layouts, steps) }
 }
 
 proof fn order_is_ignored(layouts: [List<Row>], run: [Board], steps: [Step]) {

@@ -2,34 +2,36 @@
 // attempt, and is silent on no more paths than that attempt's ceiling.
 part of route
 
-spec fn silent_paths(ways: Trellis, climb: [Board]) -> Int {
-  trellis.count_paths(ways.levels, 0, 0, steps_along(climb), 0)
+spec fn silent_paths(trellis: Trellis, climb: [Board]) -> Int {
+  count_paths(trellis.levels, 0, 0, steps_along(climb), 0)
 }
 
-proof fn paths_are_ways(ways: Trellis, climb: [Board]) {
-  require is_climb(climb, ways.treads()) and climb.size <= 1 << 48
-  claim stride.are_steps(steps_along(climb), ways.treads())
-  claim silent_paths(ways, climb) == ways.count_giving(steps_along(climb), 0)
-  claim silent_paths(ways, climb) == count_silent(ways.layouts, climb)
+proof fn paths_are_ways(trellis: Trellis, climb: [Board]) {
+  require is_climb(climb, trellis.treads()) and climb.size <= 1 << 48
+  claim stride.are_steps(steps_along(climb), trellis.treads())
+  claim silent_paths(trellis, climb) == trellis.count_giving(steps_along(climb), 0)
+  claim silent_paths(trellis, climb) == count_silent(trellis.layouts, climb)
 
-  beams.steps_count_alike(ways.layouts, climb, steps_along(climb), 0)
+  beams.steps_count_alike(trellis.layouts, climb, steps_along(climb), 0)
 }
 
-spec fn are_ceilings_for(paths: [Int], step: Step, ways: Trellis) -> Bool {
-  ways.are_departures(paths, step.from.tread) and every climb: List<Board> {
-    if is_climb(climb, ways.treads()) and steps_along(climb).has(step) {
-      ways.are_ceilings(paths, step.from.tread, steps_along(climb))
+spec fn are_ceilings_for(paths: [Int], step: Step, trellis: Trellis) -> Bool {
+  trellis.are_departures(paths, step.from.tread) and every climb: List<Board> {
+    if is_climb(climb, trellis.treads()) and steps_along(climb).has(step) {
+      trellis.are_ceilings(paths, step.from.tread, steps_along(climb))
     }
   }
 }
 
-spec fn cover(ceilings: Ceilings, step: Step, ways: Trellis) -> Bool {
-  ceilings.get(step) is some(paths) and are_ceilings_for(paths, step, ways)
+spec fn cover(ceilings: Ceilings, step: Step, trellis: Trellis) -> Bool {
+  ceilings.get(step) is some(paths) and are_ceilings_for(paths, step, trellis)
 }
 
-spec fn cover_from(ceilings: Ceilings, tread: Int, ways: Trellis) -> Bool {
+spec fn cover_from(ceilings: Ceilings, tread: Int, trellis: Trellis) -> Bool {
   every step: Step {
-    if is_step_up(step, ways.treads()) and step.from.tread >= tread { cover(ceilings, step, ways) }
+    if is_step_up(step, trellis.treads()) and step.from.tread >= tread {
+      cover(ceilings, step, trellis)
+    }
   }
 }
 
@@ -43,7 +45,7 @@ proof fn goes_on(climb: [Board], board: Board, treads: Int) {
 
 proof fn shares_steps(boards: [Board], climb: [Board]) {
   require boards.is_prefix_of(climb) and climb.size <= 1 << 48
-  claim trellis.are_among(steps_along(boards), steps_along(climb))
+  claim are_among(steps_along(boards), steps_along(climb))
 }
 
 spec fn starts_a_climb(boards: [Board], treads: Int) -> Bool {
@@ -53,21 +55,21 @@ spec fn starts_a_climb(boards: [Board], treads: Int) -> Bool {
     and every i in 1..boards.size { boards[i - 1].tread < boards[i].tread }
 }
 
-spec fn Attempt.is_sound(self, ways: Trellis) -> Bool {
-  starts_a_climb(@boards, ways.treads())
+spec fn Attempt.is_sound(self, trellis: Trellis) -> Bool {
+  starts_a_climb(@boards, trellis.treads())
     and @level <= @foot().tread
-    and ways.are_arrivals(@arrivals, @level)
+    and trellis.are_arrivals(@arrivals, @level)
     and every climb: List<Board> {
-      if is_climb(climb, ways.treads()) and @boards.is_prefix_of(climb) {
-        silent_paths(ways, climb) <= @ceiling
-          and silent_paths(ways, climb)
-            <= ways.silent_through(@arrivals, @level, steps_along(climb))
+      if is_climb(climb, trellis.treads()) and @boards.is_prefix_of(climb) {
+        silent_paths(trellis, climb) <= @ceiling
+          and silent_paths(trellis, climb)
+            <= trellis.silent_through(@arrivals, @level, steps_along(climb))
       }
     }
 }
 
-spec fn are_sound(attempts: [Attempt], ways: Trellis) -> Bool {
-  every attempt in attempts { attempt.is_sound(ways) }
+spec fn are_sound(attempts: [Attempt], trellis: Trellis) -> Bool {
+  every attempt in attempts { attempt.is_sound(trellis) }
 }
 
 spec fn lead_to(attempts: [Attempt], climb: [Board]) -> Bool {
@@ -102,19 +104,21 @@ proof fn misses_no_step(attempt: Attempt, steps: [Step], onward: [Attempt], trea
   }
 }
 
-spec fn beats(climb: [Board], leader: [Board], ways: Trellis) -> Bool {
-  silent = silent_paths(ways, climb)
-  silent > silent_paths(ways, leader)
-    or (silent == silent_paths(ways, leader) and comes_first(climb, leader))
+spec fn beats(climb: [Board], leader: [Board], trellis: Trellis) -> Bool {
+  silent = silent_paths(trellis, climb)
+  silent > silent_paths(trellis, leader)
+    or (silent == silent_paths(trellis, leader) and comes_first(climb, leader))
 }
 
-spec fn is_rival(climb: [Board], leader: [Board], ways: Trellis) -> Bool {
-  is_climb(climb, ways.treads()) and silent_paths(ways, climb) > 0 and beats(climb, leader, ways)
+spec fn is_rival(climb: [Board], leader: [Board], trellis: Trellis) -> Bool {
+  is_climb(climb, trellis.treads())
+    and silent_paths(trellis, climb) > 0
+    and beats(climb, leader, trellis)
 }
 
-spec fn leaves_no_rival(pending: [Attempt], leader: [Board], ways: Trellis) -> Bool {
+spec fn leaves_no_rival(pending: [Attempt], leader: [Board], trellis: Trellis) -> Bool {
   every climb: List<Board> {
-    if is_rival(climb, leader, ways) { lead_to(pending, climb) }
+    if is_rival(climb, leader, trellis) { lead_to(pending, climb) }
   }
 }
 
@@ -131,20 +135,20 @@ proof fn sets_aside(
   attempt: Attempt,
   leader: [Board],
   most: Size,
-  ways: Trellis,
+  trellis: Trellis,
 ) {
   require before == pending + [attempt] and leader.size <= 1 << 48
-  require most == silent_paths(ways, leader)
-  require are_sound(before, ways) and leaves_no_rival(before, leader, ways)
-  claim attempt.is_sound(ways) and are_sound(pending, ways)
-  claim work_left(pending, ways.treads()) < work_left(before, ways.treads())
-  claim if attempt.is_hopeless(most, leader.size, ways.treads()) {
-    leaves_no_rival(pending, leader, ways)
+  require most == silent_paths(trellis, leader)
+  require are_sound(before, trellis) and leaves_no_rival(before, leader, trellis)
+  claim attempt.is_sound(trellis) and are_sound(pending, trellis)
+  claim work_left(pending, trellis.treads()) < work_left(before, trellis.treads())
+  claim if attempt.is_hopeless(most, leader.size, trellis.treads()) {
+    leaves_no_rival(pending, leader, trellis)
   }
 
   prove every climb: List<Board> {
-    if is_climb(climb, ways.treads()) and attempt.boards.is_prefix_of(climb) {
-      ways.treads() - 1 <= attempt.foot().tread + 2 * (climb.size - attempt.boards.size)
+    if is_climb(climb, trellis.treads()) and attempt.boards.is_prefix_of(climb) {
+      trellis.treads() - 1 <= attempt.foot().tread + 2 * (climb.size - attempt.boards.size)
     }
   }
 }
@@ -156,22 +160,22 @@ proof fn follows_up(
   onward: [Attempt],
   earlier: [Board],
   leader: [Board],
-  ways: Trellis,
+  trellis: Trellis,
 ) {
-  spec treads = ways.treads()
+  spec treads = trellis.treads()
 
   require before == pending + [attempt] and attempt.is_replaced_by(onward, treads)
   require earlier.size <= 1 << 48 and leader.size <= 1 << 48
-  require leaves_no_rival(before, earlier, ways)
-    and (leader == earlier or beats(leader, earlier, ways))
-  require not is_rival(attempt.boards, leader, ways)
+  require leaves_no_rival(before, earlier, trellis)
+    and (leader == earlier or beats(leader, earlier, trellis))
+  require not is_rival(attempt.boards, leader, trellis)
 
-  claim leaves_no_rival(pending + onward, leader, ways)
+  claim leaves_no_rival(pending + onward, leader, trellis)
   claim work_left(pending + onward, treads) < work_left(before, treads)
 
   leaves_less_work(attempt, onward, treads)
   prove every climb: List<Board> {
-    if is_rival(climb, leader, ways) { lead_to(pending + onward, climb) }
+    if is_rival(climb, leader, trellis) { lead_to(pending + onward, climb) }
   } by {
     stride.ties_are_ordered(climb, leader, earlier)
   }

@@ -38,9 +38,11 @@ proof fn tallies_add_up(
     == levels[level][at].branches.sum(branch => branch.tallied(arriving, above, total))
 }
 
-pub proof fn paths_are_layouts(ways: Trellis, steps: [Step], creaks: Int) {
-  require are_steps(steps, ways.treads()) and steps.size <= 1 << 48 and 0 <= creaks < max_run_boards
-  claim count_paths(ways.levels, 0, 0, steps, creaks) == ways.count_giving(steps, creaks)
+pub proof fn paths_are_layouts(trellis: Trellis, steps: [Step], creaks: Int) {
+  require are_steps(steps, trellis.treads())
+    and steps.size <= 1 << 48
+    and 0 <= creaks < max_run_boards
+  claim count_paths(trellis.levels, 0, 0, steps, creaks) == trellis.count_giving(steps, creaks)
 }
 
 spec fn Trellis.silent_along(self, branches: [Branch], level: Int, steps: [Step]) -> Int {
@@ -57,7 +59,7 @@ spec fn Trellis.silent_along(self, branches: [Branch], level: Int, steps: [Step]
 
 // A branch that creaks has no silent paths, and any other passes them all on to its fork.
 proof fn one_more_branch(
-  ways: Trellis,
+  trellis: Trellis,
   above: [Int],
   paths: Int,
   branches: [Branch],
@@ -73,11 +75,11 @@ proof fn one_more_branch(
   spec after = above.with_item_at(branch.to, above[branch.to] + paths)
   claim every whole: List<Step> {
     if are_among(arriving, whole) {
-      paths * ways.silent_along(branches[..i + 1], level, whole)
-          - paths * ways.silent_along(branches[..i], level, whole)
+      paths * trellis.silent_along(branches[..i + 1], level, whole)
+          - paths * trellis.silent_along(branches[..i], level, whole)
         <= if is_quiet {
-          ways.silent_through(after, level + 1, whole)
-            - ways.silent_through(above, level + 1, whole)
+          trellis.silent_through(after, level + 1, whole)
+            - trellis.silent_through(above, level + 1, whole)
         } else {
           0
         }
@@ -107,23 +109,25 @@ proof fn gathers_six_at_most(fork: Fork, arriving: [Step], above: [Int], most: I
 }
 
 proof fn gathers_enough(
-  ways: Trellis,
+  trellis: Trellis,
   above: [Int],
   level: Int,
   at: Int,
   steps: [Step],
   whole: [Step],
 ) {
-  require level >= 0 and ways.are_departures(above, level + 1) and 0 <= at < ways.levels[level].size
-  require are_among(steps, whole) and ways.are_ceilings(above, level + 1, whole)
+  require level >= 0
+    and trellis.are_departures(above, level + 1)
+    and 0 <= at < trellis.levels[level].size
+  require are_among(steps, whole) and trellis.are_ceilings(above, level + 1, whole)
 
   spec arriving = steps.filter(step => step.upper_tread() == level + 1)
-  claim count_paths(ways.levels, level, at, whole, 0)
-    <= ways.levels[level][at].gathered(arriving, above)
+  claim count_paths(trellis.levels, level, at, whole, 0)
+    <= trellis.levels[level][at].gathered(arriving, above)
 
-  prove every branch in ways.levels[level][at].branches {
+  prove every branch in trellis.levels[level][at].branches {
     count_paths(
-      ways.levels,
+      trellis.levels,
       level + 1,
       branch.to,
       whole,
