@@ -5,9 +5,12 @@
 // if its *ceiling* is below the best so far. That's the number of ways in which it would be silent,
 // if each later step could be chosen after seeing the beams of all the treads reached by then.
 import ./beams { Row, count_silent }
+import ./ceiling {
+  are_among, are_arrivals, are_ceilings, are_departures, carry_down, carry_up, join, silent_through,
+}
 import ./share { Share }
 import ./stride { Board, Side, Step, Tread, comes_first, is_climb, is_step_up, steps_along }
-import ./trellis { Trellis, are_among, count_paths }
+import ./trellis { Trellis, count_paths }
 
 part proofs/route
 
@@ -120,7 +123,7 @@ fn Attempt.start(board: Board, trellis: Trellis, ceilings: Ceilings) -> Attempt 
   proved require board.tread <= 2 <= trellis.treads() and cover_from(ceilings, 1, trellis)
   claim result.boards == [board] and result.is_sound(trellis)
 
-  ceiling = trellis.carry_down(ceilings_on(board, trellis, ceilings), board.tread, 0, [])[0]
+  ceiling = carry_down(trellis, ceilings_on(board, trellis, ceilings), board.tread, 0, [])[0]
   Attempt { boards: [board], level: 0, arrivals: [1], ceiling }
 }
 
@@ -138,7 +141,7 @@ fn Attempt.extend(self, trellis: Trellis, ceilings: Ceilings) -> List<Attempt> {
   proved require @is_sound(trellis) and cover_from(ceilings, 1, trellis)
   claim are_sound(result, trellis) and @is_replaced_by(result, trellis.treads())
 
-  arrivals = trellis.carry_up(@arrivals, @level, @foot().tread, steps_along(@boards))
+  arrivals = carry_up(trellis, @arrivals, @level, @foot().tread, steps_along(@boards))
   arrived = Attempt { ..self, level: @foot().tread, arrivals }
   prove every climb: List<Board> {
     if @boards.is_prefix_of(climb) { are_among(steps_along(@boards), steps_along(climb)) }
@@ -165,7 +168,7 @@ fn Attempt.take_step(self, step: Step, trellis: Trellis, ceilings: Ceilings) -> 
     if boards.is_prefix_of(climb) { @boards.is_prefix_of(climb) and steps_along(climb).has(step) }
   }
 
-  Attempt { ..self, boards, ceiling: trellis.join(@arrivals, ceilings[step], @level) }
+  Attempt { ..self, boards, ceiling: join(trellis, @arrivals, ceilings[step], @level) }
 }
 
 fn find_ceilings(trellis: Trellis) -> Ceilings {
@@ -186,29 +189,29 @@ fn ceilings_for(step: Step, trellis: Trellis, ceilings: Ceilings) -> List<Int> {
   proved require is_step_up(step, trellis.treads()) and cover_from(ceilings, step.to.tread, trellis)
   claim are_ceilings_for(result, step, trellis)
 
-  trellis.carry_down(ceilings_on(step.to, trellis, ceilings), step.to.tread, step.from.tread, [
+  carry_down(trellis, ceilings_on(step.to, trellis, ceilings), step.to.tread, step.from.tread, [
     step,
   ])
 }
 
 fn ceilings_on(board: Board, trellis: Trellis, ceilings: Ceilings) -> List<Int> {
   proved require board.tread <= trellis.treads() and cover_from(ceilings, board.tread, trellis)
-  claim trellis.are_departures(result, board.tread)
+  claim are_departures(trellis, result, board.tread)
   claim every climb: List<Board> {
     if is_climb(climb, trellis.treads()) and climb.has(board) {
-      trellis.are_ceilings(result, board.tread, steps_along(climb))
+      are_ceilings(trellis, result, board.tread, steps_along(climb))
     }
   }
 
   top = trellis.treads()
   if board.is_near_landing(top) {
-    return trellis.carry_down(List.filled(trellis.levels[top].size, 1), top, board.tread, [])
+    return carry_down(trellis, List.filled(trellis.levels[top].size, 1), top, board.tread, [])
   }
 
   steps = board.steps_up(top)
   var highest = List.filled(trellis.levels[board.tread].size, 0)
   for at, step in steps {
-    invariant trellis.are_departures(highest, board.tread)
+    invariant are_departures(trellis, highest, board.tread)
     invariant every i in 0..at { are_ceilings_for(highest, steps[i], trellis) }
 
     prove cover(ceilings, step, trellis)

@@ -129,173 +129,9 @@ pub fn Trellis.odds(self, steps: [Step]) -> Share {
   Share { part: @count_silent(steps), whole: @count_silent([]) }
 }
 
-// Given a number of paths to each fork on a low level, returns how many go on to each fork on a
-// high one, with no creak from these steps.
-pub fn Trellis.carry_up(
-  self,
-  take paths: List<Int>,
-  low: Size,
-  high: Size,
-  steps: [Step],
-) -> List<Int> {
-  proved require low <= high <= @treads() and @are_arrivals(paths, low)
-  claim @are_arrivals(result, high)
-  claim every whole: List<Step> {
-    if are_among(steps, whole) {
-      @silent_through(old paths, low, whole) <= @silent_through(result, high, whole)
-    }
-  }
-
-  for level in low..high { paths = @spread_level(paths, level, steps) }
-
-  paths
+pub fn Branch.creaks(self, arriving: [Step]) -> Size {
+  arriving.count(step => @window.creaks(step))
 }
-
-fn Trellis.spread_level(self, paths: [Int], level: Size, steps: [Step]) -> List<Int> {
-  proved require level < @treads() and @are_arrivals(paths, level)
-  claim @are_arrivals(result, level + 1)
-  claim every whole: List<Step> {
-    if are_among(steps, whole) {
-      @silent_through(paths, level, whole) <= @silent_through(result, level + 1, whole)
-    }
-  }
-
-  proof fits(level)
-  arriving = steps.filter(step => step.upper_tread() == level + 1)
-  var above = List.filled(@levels[level + 1].size, 0)
-  for at, count in paths {
-    invariant above.size == @levels[level + 1].size
-      and are_counts(above)
-      and above.sum() <= 6 * paths[..at].sum()
-    invariant every whole: List<Step> {
-      if are_among(steps, whole) {
-        @silent_through(paths[..at], level, whole) <= @silent_through(above, level + 1, whole)
-      }
-    }
-
-    prove paths[..at].sum() + count <= paths.sum()
-    if count > 0 { @spread(count, level, at, arriving, edit above) }
-  }
-
-  above
-}
-
-fn Trellis.spread(self, paths: Int, level: Size, at: Size, arriving: [Step], edit above: [Int]) {
-  proved require level < @treads()
-    and at < @levels[level].size
-    and above.size == @levels[level + 1].size
-  proved require every step in arriving { step.upper_tread() == level + 1 }
-  proved require are_counts(above) and 0 <= paths <= max_paths and above.sum() <= 6 * max_paths
-  claim are_counts(above) and above.sum() <= (old above).sum() + 6 * paths
-  claim every whole: List<Step> {
-    if are_among(arriving, whole) {
-      @silent_through(old above, level + 1, whole)
-          + paths * count_paths(@levels, level, at, whole, 0)
-        <= @silent_through(above, level + 1, whole)
-    }
-  }
-
-  branches = @levels[level][at].branches
-  for i, branch in branches {
-    invariant are_counts(above) and above.sum() <= (old above).sum() + i * paths
-    invariant every whole: List<Step> {
-      if are_among(arriving, whole) {
-        @silent_through(old above, level + 1, whole)
-            + paths * @silent_along(branches[..i], level, whole)
-          <= @silent_through(above, level + 1, whole)
-      }
-    }
-
-    proof one_more_branch(self, above, paths, branches, i, level, arriving)
-    if branch.creaks(arriving) == 0 { above[branch.to] += paths }
-  }
-}
-
-// Given a number of paths on from each fork on a high level, returns how many there are from each
-// fork on a low one, with no creak from these steps.
-pub fn Trellis.carry_down(
-  self,
-  take paths: List<Int>,
-  high: Size,
-  low: Size,
-  steps: [Step],
-) -> List<Int> {
-  proved require low <= high and @are_departures(paths, high)
-  claim @are_departures(result, low)
-  claim every whole: List<Step> {
-    if are_among(steps, whole) and @are_ceilings(old paths, high, whole) {
-      @are_ceilings(result, low, whole)
-    }
-  }
-
-  for level in reverse low..high { paths = @gather_level(paths, level, steps) }
-
-  paths
-}
-
-fn Trellis.gather_level(self, above: [Int], level: Size, steps: [Step]) -> List<Int> {
-  proved require @are_departures(above, level + 1)
-  claim @are_departures(result, level)
-  claim every whole: List<Step> {
-    if are_among(steps, whole) and @are_ceilings(above, level + 1, whole) {
-      @are_ceilings(result, level, whole)
-    }
-  } by {
-    prove every at in 0..result.size {
-      count_paths(@levels, level, at, whole, 0) <= result[at]
-    } by {
-      gathers_enough(self, above, level, at, steps, whole)
-    }
-  }
-
-  proof fits(@treads() - level)
-  arriving = steps.filter(step => step.upper_tread() == level + 1)
-  prove every fork in @levels[level] {
-    0 <= fork.gathered(arriving, above) <= 6.power(@treads() - level)
-  } by {
-    gathers_six_at_most(fork, arriving, above, 6.power(@treads() - level - 1))
-  }
-
-  @levels[level].map(fork => fork.gather(arriving, above))
-}
-
-fn Fork.gather(self, arriving: [Step], above: [Int]) -> Int {
-  proved require every branch in @branches { branch.to < above.size }
-  proved require every paths in above { 0 <= paths <= max_paths }
-  claim result == @gathered(arriving, above)
-
-  @branches.sum(branch => if branch.creaks(arriving) == 0 { above[branch.to] } else { 0 })
-}
-
-// Given the paths to each fork on a level, and those on from it, counts the whole paths.
-pub fn Trellis.join(self, arrivals: [Int], departures: [Int], level: Size) -> Int {
-  proved require @are_arrivals(arrivals, level) and @are_departures(departures, level)
-  claim every whole: List<Step> {
-    if @are_ceilings(departures, level, whole) { @silent_through(arrivals, level, whole) <= result }
-  }
-
-  spec most = 6.power(@treads() - level)
-  proof fits(@treads())
-  proof power_of_sum(6, level, @treads() - level)
-  var total = 0
-  for at in 0..@levels[level].size {
-    invariant 0 <= total <= arrivals[..at].sum() * most
-    invariant every whole: List<Step> {
-      if @are_ceilings(departures, level, whole) {
-        @silent_through(arrivals[..at], level, whole) <= total
-      }
-    }
-
-    prove arrivals[..at].sum() + arrivals[at] <= 6.power(level)
-    prove 0 <= arrivals[at] * departures[at] <= arrivals[at] * most
-    prove (arrivals[..at].sum() + arrivals[at]) * most <= 6.power(level) * most
-    total += arrivals[at] * departures[at]
-  }
-
-  total
-}
-
-fn Branch.creaks(self, arriving: [Step]) -> Size { arriving.count(step => @window.creaks(step)) }
 
 // The hall has one fork, and every branch leads to a fork.
 pub spec fn are_joined(levels: [List<Fork>]) -> Bool {
@@ -339,42 +175,4 @@ pub spec fn count_paths(
       creaks - creaks_onto(level + 1, branch.window, steps),
     )
   )
-}
-
-pub spec fn are_among(steps: [Step], whole: [Step]) -> Bool {
-  every step in steps { whole.has(step) }
-}
-
-spec fn are_counts(paths: [Int]) -> Bool {
-  every count in paths { count >= 0 }
-}
-
-// These could be numbers of paths from the hall to each fork on this level.
-pub spec fn Trellis.are_arrivals(self, paths: [Int], level: Int) -> Bool {
-  0 <= level < @levels.size
-    and paths.size == @levels[level].size
-    and are_counts(paths)
-    and paths.sum() <= 6.power(level)
-}
-
-// These could be numbers of paths from each fork on this level to the top.
-pub spec fn Trellis.are_departures(self, paths: [Int], level: Int) -> Bool {
-  0 <= level < @levels.size
-    and paths.size == @levels[level].size
-    and every count in paths { 0 <= count <= 6.power(@levels.size - 1 - level) }
-}
-
-// No fork on this level has more paths onward than this on which the steps are silent.
-pub spec fn Trellis.are_ceilings(self, paths: [Int], level: Int, steps: [Step]) -> Bool {
-  every at, count in paths { count_paths(@levels, level, at, steps, 0) <= count }
-}
-
-// The number of ways to finish these paths, with no more creaks from these steps.
-pub spec fn Trellis.silent_through(self, arrivals: [Int], level: Int, steps: [Step]) -> Int {
-  claim if are_counts(arrivals) { result >= 0 }
-
-  if arrivals.size == 0 { return 0 }
-  at = arrivals.size - 1
-  @silent_through(arrivals[..at], level, steps)
-    + arrivals[at] * count_paths(@levels, level, at, steps, 0)
 }

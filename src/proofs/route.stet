@@ -16,9 +16,9 @@ proof fn paths_are_ways(trellis: Trellis, climb: [Board]) {
 }
 
 spec fn are_ceilings_for(paths: [Int], step: Step, trellis: Trellis) -> Bool {
-  trellis.are_departures(paths, step.from.tread) and every climb: List<Board> {
+  are_departures(trellis, paths, step.from.tread) and every climb: List<Board> {
     if is_climb(climb, trellis.treads()) and steps_along(climb).has(step) {
-      trellis.are_ceilings(paths, step.from.tread, steps_along(climb))
+      are_ceilings(trellis, paths, step.from.tread, steps_along(climb))
     }
   }
 }
@@ -58,12 +58,12 @@ spec fn starts_a_climb(boards: [Board], treads: Int) -> Bool {
 spec fn Attempt.is_sound(self, trellis: Trellis) -> Bool {
   starts_a_climb(@boards, trellis.treads())
     and @level <= @foot().tread
-    and trellis.are_arrivals(@arrivals, @level)
+    and are_arrivals(trellis, @arrivals, @level)
     and every climb: List<Board> {
       if is_climb(climb, trellis.treads()) and @boards.is_prefix_of(climb) {
         silent_paths(trellis, climb) <= @ceiling
           and silent_paths(trellis, climb)
-            <= trellis.silent_through(@arrivals, @level, steps_along(climb))
+            <= silent_through(trellis, @arrivals, @level, steps_along(climb))
       }
     }
 }

@@ -2,9 +2,9 @@
 // most.
 part of trellis
 
-const max_paths = 6.pow(max_treads)
+pub const max_paths = 6.pow(max_treads)
 
-proof fn fits(treads: Int) {
+pub proof fn fits(treads: Int) {
   require 0 <= treads <= max_treads
   claim 6.power(treads) <= max_paths
 }
@@ -43,101 +43,6 @@ pub proof fn paths_are_layouts(trellis: Trellis, steps: [Step], creaks: Int) {
     and steps.size <= 1 << 48
     and 0 <= creaks < max_run_boards
   claim count_paths(trellis.levels, 0, 0, steps, creaks) == trellis.count_giving(steps, creaks)
-}
-
-spec fn Trellis.silent_along(self, branches: [Branch], level: Int, steps: [Step]) -> Int {
-  branches.sum(
-    branch => count_paths(
-      @levels,
-      level + 1,
-      branch.to,
-      steps,
-      0 - creaks_onto(level + 1, branch.window, steps),
-    )
-  )
-}
-
-// A branch that creaks has no silent paths, and any other passes them all on to its fork.
-proof fn one_more_branch(
-  trellis: Trellis,
-  above: [Int],
-  paths: Int,
-  branches: [Branch],
-  i: Int,
-  level: Int,
-  arriving: [Step],
-) {
-  require paths >= 0 and 0 <= i < branches.size and branches[i].to < above.size
-  require every step in arriving { step.upper_tread() == level + 1 }
-
-  spec branch = branches[i]
-  spec is_quiet = arriving.count(step => branch.window.creaks(step)) == 0
-  spec after = above.with_item_at(branch.to, above[branch.to] + paths)
-  claim every whole: List<Step> {
-    if are_among(arriving, whole) {
-      paths * trellis.silent_along(branches[..i + 1], level, whole)
-          - paths * trellis.silent_along(branches[..i], level, whole)
-        <= if is_quiet {
-          trellis.silent_through(after, level + 1, whole)
-            - trellis.silent_through(above, level + 1, whole)
-        } else {
-          0
-        }
-    }
-  } by {
-    prove if not is_quiet { creaks_onto(level + 1, branch.window, whole) > 0 }
-  }
-}
-
-spec fn Fork.gathered(self, arriving: [Step], above: [Int]) -> Int {
-  @branches.sum(branch => branch.gathered(arriving, above))
-}
-
-spec fn Branch.gathered(self, arriving: [Step], above: [Int]) -> Int {
-  if @to < above.size and arriving.count(step => @window.creaks(step)) == 0 {
-    above[@to]
-  } else {
-    0
-  }
-}
-
-proof fn gathers_six_at_most(fork: Fork, arriving: [Step], above: [Int], most: Int) {
-  require most >= 0 and every paths in above { 0 <= paths <= most }
-  claim 0 <= fork.gathered(arriving, above) <= 6 * most
-
-  sum_bounds(fork.branches, branch => branch.gathered(arriving, above), 0, most)
-}
-
-proof fn gathers_enough(
-  trellis: Trellis,
-  above: [Int],
-  level: Int,
-  at: Int,
-  steps: [Step],
-  whole: [Step],
-) {
-  require level >= 0
-    and trellis.are_departures(above, level + 1)
-    and 0 <= at < trellis.levels[level].size
-  require are_among(steps, whole) and trellis.are_ceilings(above, level + 1, whole)
-
-  spec arriving = steps.filter(step => step.upper_tread() == level + 1)
-  claim count_paths(trellis.levels, level, at, whole, 0)
-    <= trellis.levels[level][at].gathered(arriving, above)
-
-  prove every branch in trellis.levels[level][at].branches {
-    count_paths(
-      trellis.levels,
-      level + 1,
-      branch.to,
-      whole,
-      0 - creaks_onto(level + 1, branch.window, whole),
-    ) <= branch.gathered(arriving, above)
-  } by {
-    prove if arriving.count(step => branch.window.creaks(step)) > 0 {
-      creaks_onto(level + 1, branch.window, whole) > 0
-    }
-  }
 }
 
 // Each level has one fork, whose only branch lays this layout's next row.
