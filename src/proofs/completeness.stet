@@ -163,7 +163,7 @@ proof fn link_is_possible(
   trials: [Trial],
 ) {
   require are_laid_right(layers, frame, trials) and lead_down(layers, trials) and lead_up(layers, 1)
-  require stay_within(trials, layers.size) and layers.size <= 1 << 48
+  require stay_within(trials, layers.size)
   require 0 <= at < layers.size and layers[at].has(link)
   claim is_possible(link.from.window(link.to.top), at + 1, frame, layers.size, trials)
 
@@ -177,7 +177,6 @@ proof fn link_is_possible(
 
 proof fn each_link_is_possible(layers: [List<Link>], frame: Frame, trials: [Trial]) {
   require are_laid_right(layers, frame, trials) and lead_down(layers, trials) and lead_up(layers, 1)
-  require layers.size <= 1 << 48
   claim every i, links in layers {
     every link in links {
       if stay_within(trials, layers.size) {

@@ -7,7 +7,7 @@ spec fn silent_paths(trellis: Trellis, climb: [Board]) -> Int {
 }
 
 proof fn paths_are_ways(trellis: Trellis, climb: [Board]) {
-  require is_climb(climb, trellis.treads()) and climb.size <= 1 << 48
+  require is_climb(climb, trellis.treads())
   claim stride.are_steps(steps_along(climb), trellis.treads())
   claim silent_paths(trellis, climb) == trellis.count_giving(steps_along(climb), 0)
   claim silent_paths(trellis, climb) == count_silent(trellis.layouts, climb)
@@ -36,15 +36,12 @@ spec fn cover_from(ceilings: Ceilings, tread: Int, trellis: Trellis) -> Bool {
 }
 
 proof fn goes_on(climb: [Board], board: Board, treads: Int) {
-  require is_climb(climb, treads)
-    and climb.has(board)
-    and board.tread < treads - 1
-    and climb.size <= 1 << 48
+  require is_climb(climb, treads) and climb.has(board) and board.tread < treads - 1
   claim any step in steps_along(climb) { step.from == board and is_step_up(step, treads) }
 }
 
 proof fn shares_steps(boards: [Board], climb: [Board]) {
-  require boards.is_prefix_of(climb) and climb.size <= 1 << 48
+  require boards.is_prefix_of(climb)
   claim are_among(steps_along(boards), steps_along(climb))
 }
 
@@ -137,7 +134,7 @@ proof fn sets_aside(
   most: Size,
   trellis: Trellis,
 ) {
-  require before == pending + [attempt] and leader.size <= 1 << 48
+  require before == pending + [attempt]
   require most == silent_paths(trellis, leader)
   require are_sound(before, trellis) and leaves_no_rival(before, leader, trellis)
   claim attempt.is_sound(trellis) and are_sound(pending, trellis)
@@ -165,7 +162,6 @@ proof fn follows_up(
   spec treads = trellis.treads()
 
   require before == pending + [attempt] and attempt.is_replaced_by(onward, treads)
-  require earlier.size <= 1 << 48 and leader.size <= 1 << 48
   require leaves_no_rival(before, earlier, trellis)
     and (leader == earlier or beats(leader, earlier, trellis))
   require not is_rival(attempt.boards, leader, trellis)

@@ -39,9 +39,7 @@ proof fn tallies_add_up(
 }
 
 pub proof fn paths_are_layouts(trellis: Trellis, steps: [Step], creaks: Int) {
-  require are_steps(steps, trellis.treads())
-    and steps.size <= 1 << 48
-    and 0 <= creaks < max_run_boards
+  require are_steps(steps, trellis.treads()) and 0 <= creaks < max_run_boards
   claim count_paths(trellis.levels, 0, 0, steps, creaks) == trellis.count_giving(steps, creaks)
 }
 
