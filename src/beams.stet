@@ -35,8 +35,12 @@ pub fn Frame.allows(self, row: Row) -> Bool {
   row.has(:ash) and row.has(:beech) and row.has(:cedar) == (self is :three_beams)
 }
 
+// The number of rows that a tread can have, on either frame. Three beams can be put in six orders.
+// With two, either can be the odd one out, under any of the three boards.
+pub const row_choices = 6
+
 // Returns every way that one tread can lie on this frame.
-pub fn Frame.rows(self) -> [Row; 6] {
+pub fn Frame.rows(self) -> [Row; row_choices] {
   claim every row: Row { result.has(row) == @allows(row) }
 
   match self {

@@ -4,6 +4,7 @@
 // A climb is cut at some level of the trellis. Its *arrivals* count the silent paths from the hall
 // to each fork there, and its *departures* those from each fork to the top. Both may leave out some
 // of the climb's steps, so joining them gives a count that can be too high, but never too low.
+import ./beams { row_choices }
 import ./stride { Step }
 import ./trellis { Branch, Fork, Trellis, count_paths, fits, max_paths }
 import ./window { creaks_onto }
@@ -48,7 +49,7 @@ fn spread_level(trellis: Trellis, paths: [Int], level: Size, steps: [Step]) -> L
   for at, count in paths {
     invariant above.size == trellis.levels[level + 1].size
       and are_counts(above)
-      and above.sum() <= 6 * paths[..at].sum()
+      and above.sum() <= row_choices * paths[..at].sum()
     invariant every whole: List<Step> {
       if are_among(steps, whole) {
         silent_through(trellis, paths[..at], level, whole)
@@ -75,8 +76,10 @@ fn spread(
     and at < trellis.levels[level].size
     and above.size == trellis.levels[level + 1].size
   proved require every step in arriving { step.upper_tread() == level + 1 }
-  proved require are_counts(above) and 0 <= paths <= max_paths and above.sum() <= 6 * max_paths
-  claim are_counts(above) and above.sum() <= (old above).sum() + 6 * paths
+  proved require are_counts(above)
+    and 0 <= paths <= max_paths
+    and above.sum() <= row_choices * max_paths
+  claim are_counts(above) and above.sum() <= (old above).sum() + row_choices * paths
   claim every whole: List<Step> {
     if are_among(arriving, whole) {
       silent_through(trellis, old above, level + 1, whole)
@@ -141,9 +144,9 @@ fn gather_level(trellis: Trellis, above: [Int], level: Size, steps: [Step]) -> L
   proof fits(trellis.treads() - level)
   arriving = steps.filter(step => step.upper_tread() == level + 1)
   prove every fork in trellis.levels[level] {
-    0 <= gathered(fork, arriving, above) <= 6.power(trellis.treads() - level)
+    0 <= gathered(fork, arriving, above) <= row_choices.power(trellis.treads() - level)
   } by {
-    gathers_six_at_most(fork, arriving, above, 6.power(trellis.treads() - level - 1))
+    gathers_at_most(fork, arriving, above, row_choices.power(trellis.treads() - level - 1))
   }
 
   trellis.levels[level].map(fork => gather(fork, arriving, above))
@@ -167,9 +170,9 @@ pub fn join(trellis: Trellis, arrivals: [Int], departures: [Int], level: Size) -
     }
   }
 
-  spec most = 6.power(trellis.treads() - level)
+  spec most = row_choices.power(trellis.treads() - level)
   proof fits(trellis.treads())
-  proof power_of_sum(6, level, trellis.treads() - level)
+  proof power_of_sum(row_choices, level, trellis.treads() - level)
   var total = 0
   for at in 0..trellis.levels[level].size {
     invariant 0 <= total <= arrivals[..at].sum() * most
@@ -179,9 +182,9 @@ pub fn join(trellis: Trellis, arrivals: [Int], departures: [Int], level: Size) -
       }
     }
 
-    prove arrivals[..at].sum() + arrivals[at] <= 6.power(level)
+    prove arrivals[..at].sum() + arrivals[at] <= row_choices.power(level)
     prove 0 <= arrivals[at] * departures[at] <= arrivals[at] * most
-    prove (arrivals[..at].sum() + arrivals[at]) * most <= 6.power(level) * most
+    prove (arrivals[..at].sum() + arrivals[at]) * most <= row_choices.power(level) * most
     total += arrivals[at] * departures[at]
   }
 
@@ -201,14 +204,16 @@ pub spec fn are_arrivals(trellis: Trellis, paths: [Int], level: Int) -> Bool {
   0 <= level < trellis.levels.size
     and paths.size == trellis.levels[level].size
     and are_counts(paths)
-    and paths.sum() <= 6.power(level)
+    and paths.sum() <= row_choices.power(level)
 }
 
 // These could be numbers of paths from each fork on this level to the top.
 pub spec fn are_departures(trellis: Trellis, paths: [Int], level: Int) -> Bool {
   0 <= level < trellis.levels.size
     and paths.size == trellis.levels[level].size
-    and every count in paths { 0 <= count <= 6.power(trellis.levels.size - 1 - level) }
+    and every count in paths {
+      0 <= count <= row_choices.power(trellis.levels.size - 1 - level)
+    }
 }
 
 // No fork on this level has more paths onward than this on which the steps are silent.

@@ -59,7 +59,7 @@ test "any creak at night is heard" (seed: u64) {
 test "beams laid by hand are the ones that are heard by day and uncovered at night" {
   house = each(House.all)
   var rng = random.new(each(0..10))
-  layout = List.filled_by(house.treads, _ => house.frame.rows()[rng.below(6)])
+  layout = List.filled_by(house.treads, _ => house.frame.rows()[rng.below(beams.row_choices)])
   var game = Game(house, :by_hand(layout))
   for _ in 0..house.trials {
     run = helpers.random_run(house.treads, edit rng)

@@ -3,7 +3,8 @@
 // A trellis has a level of forks for the hall, and another for each tread. Each branch lays the
 // next tread's row, and leads to a fork on the next level. So a path from the hall to the top level
 // is a layout, and layouts that can go on in the same ways share a fork.
-import ./beams { Row, count_giving, no_row }
+import arrays
+import ./beams { Row, count_giving, no_row, row_choices }
 import ./share { Share }
 import ./stride { Step, are_steps, max_run_boards }
 import ./window { Window, creaks_above, creaks_onto, creaks_split, window_at }
@@ -16,7 +17,8 @@ pub const max_treads = 20
 // `to` is a position in the next level.
 pub data Branch { window: Window, to: Size }
 
-pub data Fork { branches: List<Branch> } where branches.size <= 6
+// There's at most one branch for each row that the next tread can have.
+pub data Fork { branches: List<Branch> } where branches.size <= row_choices
 
 pub type Trellis {
   pub readonly levels: List<List<Fork>>,
@@ -52,8 +54,15 @@ pub spec fn Trellis.count_giving(self, steps: [Step], creaks: Int) -> Int {
   count_giving(@layouts, steps, creaks)
 }
 
+// A trial's total is anything from no creaks to one on each of its steps.
+const max_total = max_run_boards - 1
+const tally_size = max_total + 1
+
 // A number of paths for each total that a trial could have, from 0 creaks up.
-pub type Tally = [Int; max_run_boards]
+pub type Tally = [Int; tally_size]
+
+// From a fork on the top level there's one path, which has no steps left to creak.
+const top_tally: Tally = arrays.filled_by(total => Int(total == 0))
 
 // Counts the paths by how many of these steps creak. Totals too high for a Tally are left out.
 pub fn Trellis.tally(self, steps: [Step]) -> Tally {
@@ -61,7 +70,7 @@ pub fn Trellis.tally(self, steps: [Step]) -> Tally {
   claim every total, paths in result { paths == @count_giving(steps, total) }
   claim every paths in result { 0 <= paths <= max_paths }
 
-  var tallies: List<Tally> = List.filled(@levels[@treads()].size, [1, 0, 0, 0, 0])
+  var tallies: List<Tally> = List.filled(@levels[@treads()].size, top_tally)
   for level in reverse 0..@treads() { tallies = @tally_level(level, steps, tallies) }
 
   proof fits(@treads())
@@ -77,7 +86,7 @@ fn Trellis.tally_level(self, level: Size, steps: [Step], above: [Tally]) -> List
   arriving = steps.filter(step => step.upper_tread() == level + 1)
   tallies = @levels[level].map(fork => fork.tally(arriving, above))
   prove every at in 0..tallies.size {
-    every total in 0..max_run_boards {
+    every total in 0..tally_size {
       tallies[at][total] == count_paths(@levels, level, at, steps, total)
     }
   } by {
@@ -97,7 +106,7 @@ fn Fork.tally(self, arriving: [Step], above: [Tally]) -> Tally {
     paths == @branches.sum(branch => branch.tallied(arriving, above, total))
   }
 
-  var tally: Tally = [0; max_run_boards]
+  var tally: Tally = [0; tally_size]
   for i, branch in @branches {
     invariant every total, paths in tally {
       0 <= paths <= i * max_paths
@@ -106,7 +115,7 @@ fn Fork.tally(self, arriving: [Step], above: [Tally]) -> Tally {
 
     creaks = branch.creaks(arriving)
     onward = above[branch.to]
-    for total in 0..max_run_boards {
+    for total in 0..tally_size {
       if total >= creaks { tally[total] += onward[total - creaks] }
     }
   }
@@ -161,7 +170,7 @@ pub spec fn count_paths(
   creaks: Int,
 ) -> Int {
   decreases max(levels.size - level, 0)
-  claim 0 <= result <= 6.power(levels.size - 1 - level)
+  claim 0 <= result <= row_choices.power(levels.size - 1 - level)
   claim if creaks < 0 { result == 0 }
 
   if not (0 <= level < levels.size and 0 <= at < levels[level].size) { return 0 }

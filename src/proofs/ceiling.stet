@@ -58,9 +58,9 @@ spec fn gathered_along(branch: Branch, arriving: [Step], above: [Int]) -> Int {
   }
 }
 
-proof fn gathers_six_at_most(fork: Fork, arriving: [Step], above: [Int], most: Int) {
+proof fn gathers_at_most(fork: Fork, arriving: [Step], above: [Int], most: Int) {
   require most >= 0 and every paths in above { 0 <= paths <= most }
-  claim 0 <= gathered(fork, arriving, above) <= 6 * most
+  claim 0 <= gathered(fork, arriving, above) <= row_choices * most
 
   sum_bounds(fork.branches, branch => gathered_along(branch, arriving, above), 0, most)
 }

@@ -1,17 +1,17 @@
-// What a trellis's counts mean, and why they can't overflow: each level multiplies them by six at
-// most.
+// What a trellis's counts mean, and why they can't overflow: each level multiplies them by
+// row_choices at most.
 part of trellis
 
-pub const max_paths = 6.pow(max_treads)
+pub const max_paths = row_choices.pow(max_treads)
 
 pub proof fn fits(treads: Int) {
   require 0 <= treads <= max_treads
-  claim 6.power(treads) <= max_paths
+  claim row_choices.power(treads) <= max_paths
 }
 
 spec fn are_tallies(tallies: [Tally], levels: [List<Fork>], level: Int, steps: [Step]) -> Bool {
   0 <= level < levels.size and tallies.size == levels[level].size and every at in 0..tallies.size {
-    every total in 0..max_run_boards {
+    every total in 0..tally_size {
       tallies[at][total] == count_paths(levels, level, at, steps, total)
     }
   }
@@ -19,7 +19,7 @@ spec fn are_tallies(tallies: [Tally], levels: [List<Fork>], level: Int, steps: [
 
 spec fn Branch.tallied(self, arriving: [Step], above: [Tally], total: Int) -> Int {
   left = total - arriving.count(step => @window.creaks(step))
-  if @to < above.size and 0 <= left < max_run_boards { above[@to][left] } else { 0 }
+  if @to < above.size and 0 <= left < tally_size { above[@to][left] } else { 0 }
 }
 
 proof fn tallies_add_up(
@@ -31,7 +31,7 @@ proof fn tallies_add_up(
   total: Int,
 ) {
   require level >= 0 and are_tallies(above, levels, level + 1, steps)
-  require 0 <= at < levels[level].size and total < max_run_boards
+  require 0 <= at < levels[level].size and total < tally_size
 
   spec arriving = steps.filter(step => step.upper_tread() == level + 1)
   claim count_paths(levels, level, at, steps, total)
@@ -39,7 +39,7 @@ proof fn tallies_add_up(
 }
 
 pub proof fn paths_are_layouts(trellis: Trellis, steps: [Step], creaks: Int) {
-  require are_steps(steps, trellis.treads()) and 0 <= creaks < max_run_boards
+  require are_steps(steps, trellis.treads()) and 0 <= creaks < tally_size
   claim count_paths(trellis.levels, 0, 0, steps, creaks) == trellis.count_giving(steps, creaks)
 }
 
