@@ -12,8 +12,12 @@ pub type Notebook {
   pub readonly frame: Frame,
   pub readonly treads: Size,
   pub readonly trials: List<Trial>,
+  frozen_trellis: Frozen<Trellis>,  // it can take megabytes, so copies of a notebook share it
   windows: List<Set<Window>>,
 }
+  claim @frozen_trellis.layouts
+    == layouts_from([], @frame, @treads).filter(layout => explains(layout, @trials))
+  claim @frozen_trellis.treads() == @treads and @treads <= max_treads
   // The windows are just those of the layouts that fit the trials.
   claim @windows.size == @treads
   claim every layout: List<Row> {
@@ -27,11 +31,12 @@ pub type Notebook {
   }
 
 pub fn Notebook.new(frame: Frame, treads: Size, take trials: List<Trial> = []) -> Notebook {
-  proved require stay_within(trials, treads)
+  proved require 0 < treads <= max_treads and stay_within(trials, treads)
   claim result.frame == frame and result.treads == treads and result.trials == old trials
 
-  windows = deduction.possible_windows(frame, treads, trials)
-  Notebook { frame, treads, trials, windows }
+  trellis = deduction.build_trellis(frame, treads, trials)
+  windows = List.filled_by(treads, level => trellis.windows(level))
+  Notebook { frame, treads, trials, frozen_trellis: Frozen.of(trellis), windows }
 }
 
 // For all that the player has heard, the beams could lie like this.
@@ -106,9 +111,8 @@ pub fn Notebook.mark_together(self, steps: [Step]) -> Mark {
 
   if steps.all(step => @mark(step) is :safe) { return :safe }
 
-  // They could be silent if the beams could also fit a trial in which they were.
-  silence = Trial { steps, creaks: 0 }
-  if deduction.can_explain(@frame, @treads, @trials + [silence]) { :unknown } else { :creaky }
+  proof silent_ways_are_counted(self, steps)
+  if @trellis().count_silent(steps) > 0 { :unknown } else { :creaky }
 }
 
 // The number of these boards' steps that could creak, for all that the trials show.
@@ -154,16 +158,27 @@ pub proof fn sure_odds_are_proved(notebook: Notebook, climb: [Board]) {
   }
 }
 
+// Likewise, some steps could all be silent just when they're silent in one of the ways.
+pub proof fn silent_ways_are_counted(notebook: Notebook, steps: [Step]) {
+  claim (beams.count_giving(notebook.ways(), steps, 0) > 0) == notebook.could_be_silent(steps)
+
+  prove every layout: List<Row> { notebook.ways().has(layout) == notebook.admits(layout) } by {
+    each_way_counts_once(notebook, layout)
+  }
+
+  quiet =
+    notebook.ways().first_where(way => steps.count(step => shares_beam(way, step)) == 0) else return
+  prove notebook.admits(quiet) and every step in steps { not shares_beam(quiet, step) }
+}
+
 pub spec fn Notebook.proves_silent(self, climb: [Board]) -> Bool {
   every layout: List<Row> {
     if @admits(layout) { is_silent(layout, climb) }
   }
 }
 
-// This is built on demand, so that a trial's reply doesn't wait for it.
-pub fn Notebook.trellis(self) -> Trellis {
-  proved require 0 < @treads <= max_treads
+pub fn Notebook.trellis(self) -> read Trellis {
   claim result.layouts == @ways() and result.treads() == @treads
 
-  deduction.build_trellis(@frame, @treads, @trials)
+  @frozen_trellis.value
 }

@@ -50,6 +50,25 @@ pub fn Trellis.of_layout(layout: [Row]) -> Trellis {
 
 pub fn Trellis.treads(self) -> Size { @levels.size - 1 }
 
+// Returns the windows on the branches that leave this level.
+pub fn Trellis.windows(self, level: Size) -> Set<Window> {
+  proved require level < @treads()
+  claim every window: Window { result.has(window) == has_window(@levels[level], window) }
+
+  var windows = Set<Window>()
+  for fork in @levels[level] {
+    for branch in fork.branches { windows.add(branch.window) }
+  }
+
+  windows
+}
+
+pub spec fn has_window(forks: [Fork], window: Window) -> Bool {
+  any fork in forks {
+    any branch in fork.branches { branch.window == window }
+  }
+}
+
 pub spec fn Trellis.count_giving(self, steps: [Step], creaks: Int) -> Int {
   count_giving(@layouts, steps, creaks)
 }

@@ -1,6 +1,6 @@
-// Why each window that's kept is in a layout that fits the trials: after both sweeps, its link
-// leads down to the hall and up to the landing, and the rows along that chain of links are such a
-// layout.
+// Why each window that's kept is in a layout that fits the trials: some rows lead from the hall to
+// its branch, and once the dead ends are dropped, more rows lead on from it to the landing.
+// Together they're such a layout.
 part of deduction
 
 spec fn Partial.is_hall(self, trials: [Trial]) -> Bool {
@@ -28,162 +28,187 @@ spec fn Partial.follows(self, below: Partial, tread: Int, trials: [Trial]) -> Bo
   }
 }
 
-spec fn Link.is_laid_right(self, frame: Frame, tread: Int, trials: [Trial]) -> Bool {
-  frame.allows(@to.top)
-    and @to.has_counts(trials)
-    and @to.follows(@from, tread, trials)
-    and if stay_within(trials, tread) { @to.explains_all(trials) }
+// Some rows that the frame allows lead here from the hall.
+spec fn Partial.is_reached(self, tread: Int, frame: Frame, trials: [Trial]) -> Bool {
+  @has_counts(trials)
+    and any laid: List<Row> { is_layout(laid, frame, tread) and @sums_up(laid, trials) }
 }
 
-spec fn are_laid_right(layers: [List<Link>], frame: Frame, trials: [Trial]) -> Bool {
-  every i, links in layers {
-    every link in links { link.is_laid_right(frame, i + 1, trials) }
+spec fn Partial.is_laid_right(self, tread: Int, frame: Frame, trials: [Trial]) -> Bool {
+  @is_reached(tread, frame, trials) and if stay_within(trials, tread) { @explains_all(trials) }
+}
+
+spec fn are_reached(partials: Set<Partial>, tread: Int, frame: Frame, trials: [Trial]) -> Bool {
+  every partial in partials { partial.is_reached(tread, frame, trials) }
+}
+
+spec fn lead_down(partials: [Set<Partial>], frame: Frame, trials: [Trial]) -> Bool {
+  every tread, level in partials { are_reached(level, tread, frame, trials) }
+}
+
+spec fn have_branches(forks: [Fork]) -> Bool {
+  every fork in forks { fork.branches.size > 0 }
+}
+
+// From this tread up, no fork is a dead end.
+spec fn lead_up(levels: [List<Fork>], tread: Int) -> Bool {
+  every level in max(tread, 1)..levels.size - 1 { have_branches(levels[level]) }
+}
+
+proof fn reaches_next(below: Partial, next: Partial, tread: Int, frame: Frame, trials: [Trial]) {
+  require below.is_reached(tread - 1, frame, trials) and frame.allows(next.top)
+  require tread <= max_treads and next.follows(below, tread, trials) and next.has_counts(trials)
+  claim next.is_reached(tread, frame, trials)
+
+  prove every laid: List<Row> {
+    if is_layout(laid, frame, tread - 1) and below.sums_up(laid, trials) {
+      next.is_reached(tread, frame, trials)
+    }
+  } by {
+    next_sums_up(below, next, laid, trials)
+    prove is_layout(laid + [next.top], frame, tread)
   }
 }
 
-spec fn are_kept_from(kept: [List<Link>], layers: [List<Link>]) -> Bool {
-  kept.size == layers.size and every i, links in kept {
-    every link in links { layers[i].has(link) }
+// This is how some layout that fits the trials begins.
+spec fn Partial.can_finish(self, tread: Int, frame: Frame, treads: Int, trials: [Trial]) -> Bool {
+  any layout: List<Row> {
+    is_layout(layout, frame, treads)
+      and explains(layout, trials)
+      and @describes(layout, tread, trials)
   }
 }
 
-spec fn Partial.is_reached(self, layers: [List<Link>], tread: Int, trials: [Trial]) -> Bool {
-  if 1 <= tread <= layers.size {
-    any link in layers[tread - 1] { link.to == self }
-  } else {
-    @is_hall(trials)
-  }
-}
+// Nothing is unexplained at the top, so the rows that lead there fit the trials.
+proof fn top_is_finished(top: Partial, frame: Frame, treads: Int, trials: [Trial]) {
+  require stay_within(trials, treads) and top.is_laid_right(treads, frame, trials)
+  claim top.can_finish(treads, frame, treads, trials)
 
-spec fn lead_down(layers: [List<Link>], trials: [Trial]) -> Bool {
-  every i, links in layers {
-    every link in links { link.from.is_reached(layers, i, trials) }
-  }
-}
-
-// From this tread up, no link is a dead end.
-spec fn lead_up(layers: [List<Link>], tread: Int) -> Bool {
-  every i in max(tread, 1)..layers.size {
-    every link in layers[i - 1] {
-      any next in layers[i] { next.from == link.to }
+  prove every laid: List<Row> {
+    if laid.size == treads and top.sums_up(laid, trials) {
+      top.describes(laid, treads, trials) and explains(laid, trials)
     }
   }
 }
 
-// One link for each tread from the hall up, each starting where the last one ended.
-spec fn is_chain(chain: [Link], frame: Frame, trials: [Trial]) -> Bool {
-  chain.size > 0
-    and chain[0].from.is_hall(trials)
-    and (every i in 1..chain.size { chain[i - 1].to == chain[i].from })
-    and every i, link in chain { link.is_laid_right(frame, i + 1, trials) }
-}
+// The rows that lead to one partial layout can be put under those that lead on from the next.
+proof fn rows_join(laid: [Row], below: Partial, next: Partial, whole: [Row], trials: [Trial]) {
+  spec tread = laid.size + 1
 
-// A chain that ends with `link`, which is in the layer `at`.
-spec fn chain_to(layers: [List<Link>], at: Int, link: Link) -> [Link] {
-  if not (1 <= at <= layers.size) { return [link] }
-  below = layers[at - 1].first_where(each => each.to == link.from) else return [link]
-  chain_to(layers, at - 1, below) + [link]
-}
+  require below.sums_up(laid, trials) and next.follows(below, tread, trials)
+  require tread <= whole.size and next.describes(whole, tread, trials)
 
-proof fn reaches_hall(layers: [List<Link>], at: Int, link: Link, frame: Frame, trials: [Trial]) {
-  require are_laid_right(layers, frame, trials) and lead_down(layers, trials)
-  require 0 <= at < layers.size and layers[at].has(link)
+  spec joined = laid + whole[laid.size..]
+  claim window_at(joined, tread) == below.window(next.top)
+  claim below.describes(joined, laid.size, trials) and explains(joined, trials)
 
-  spec chain = chain_to(layers, at, link)
-  claim is_chain(chain, frame, trials) and chain.size == at + 1 and chain[at] == link
-
-  if at > 0 and layers[at - 1].first_where(each => each.to == link.from) is some(below) {
-    reaches_hall(layers, at - 1, below, frame, trials)
+  prove every above: Int {
+    if above >= laid.size { row_at(joined, above) == row_at(whole, above) }
   }
-}
 
-// This chain, carried on to the top tread.
-spec fn completed(layers: [List<Link>], chain: [Link]) -> [Link] {
-  decreases max(layers.size - chain.size, 0)
-
-  if not (1 <= chain.size < layers.size) { return chain }
-  next =
-    layers[chain.size].first_where(each => each.from == chain[chain.size - 1].to) else return chain
-  completed(layers, chain + [next])
-}
-
-proof fn reaches_landing(layers: [List<Link>], chain: [Link], frame: Frame, trials: [Trial]) {
-  require are_laid_right(layers, frame, trials) and lead_up(layers, 1)
-  require is_chain(chain, frame, trials) and chain.size <= layers.size
-  require layers[chain.size - 1].has(chain[chain.size - 1])
-
-  spec whole = completed(layers, chain)
-  claim is_chain(whole, frame, trials) and whole.size == layers.size and chain.is_prefix_of(whole)
-
-  decreases layers.size - chain.size
-
-  if chain.size < layers.size
-      and layers[chain.size].first_where(each => each.from == chain[chain.size - 1].to)
-        is some(next) {
-    reaches_landing(layers, chain + [next], frame, trials)
+  prove every trial in trials {
+    creaks_above(joined, trial.steps, tread) == creaks_above(whole, trial.steps, tread)
   }
+
+  each_trial_splits(joined, trials, tread)
 }
 
-spec fn rows_along(chain: [Link]) -> [Row] { chain.map(link => link.to.top) }
+proof fn branch_is_possible(
+  below: Partial,
+  next: Partial,
+  tread: Int,
+  frame: Frame,
+  treads: Int,
+  trials: [Trial],
+) {
+  require below.is_reached(tread - 1, frame, trials) and next.follows(below, tread, trials)
+  require tread <= treads and next.can_finish(tread, frame, treads, trials)
 
-proof fn chain_has_window(chain: [Link], at: Int, frame: Frame, trials: [Trial]) {
-  require is_chain(chain, frame, trials) and 0 <= at < chain.size
-  claim window_at(rows_along(chain), at + 1) == chain[at].from.window(chain[at].to.top)
-}
+  spec is_on_a_path = below.can_finish(tread - 1, frame, treads, trials)
+    and is_possible(below.window(next.top), tread, frame, treads, trials)
+  claim is_on_a_path
 
-// Nothing is unexplained at the top, so what's unexplained lower down is just the creaks above.
-proof fn chain_adds_up(chain: [Link], at: Int, trial: Int, frame: Frame, trials: [Trial]) {
-  require is_chain(chain, frame, trials) and stay_within(trials, chain.size)
-  require 0 <= at < chain.size and 0 <= trial < trials.size
-  claim chain[at].from.unexplained.get(trial) is some(creaks)
-    and creaks == creaks_above(rows_along(chain), trials[trial].steps, at)
-  decreases chain.size - at
-
-  chain_has_window(chain, at, frame, trials)
-  creaks_split(rows_along(chain), trials[trial].steps, at + 1)
-  if at + 1 < chain.size { chain_adds_up(chain, at + 1, trial, frame, trials) }
-}
-
-proof fn chain_fits(chain: [Link], frame: Frame, trials: [Trial]) {
-  require is_chain(chain, frame, trials) and stay_within(trials, chain.size)
-  claim is_layout(rows_along(chain), frame, chain.size) and explains(rows_along(chain), trials)
-
-  prove every i, trial in trials {
-    trial.creaks == creaks_above(rows_along(chain), trial.steps, 0)
+  prove every laid: List<Row>, whole: List<Row> {
+    if is_layout(laid, frame, tread - 1)
+        and below.sums_up(laid, trials)
+        and is_layout(whole, frame, treads)
+        and next.describes(whole, tread, trials) {
+      is_on_a_path
+    }
   } by {
-    chain_adds_up(chain, 0, i, frame, trials)
+    rows_join(laid, below, next, whole, trials)
+    prove is_layout(laid + whole[laid.size..], frame, treads)
   }
 }
 
-proof fn link_is_possible(
-  layers: [List<Link>],
-  at: Int,
-  link: Link,
+proof fn level_is_possible(
+  levels: [List<Fork>],
+  partials: [Set<Partial>],
+  level: Int,
   frame: Frame,
   trials: [Trial],
 ) {
-  require are_laid_right(layers, frame, trials) and lead_down(layers, trials) and lead_up(layers, 1)
-  require stay_within(trials, layers.size)
-  require 0 <= at < layers.size and layers[at].has(link)
-  claim is_possible(link.from.window(link.to.top), at + 1, frame, layers.size, trials)
+  spec treads = levels.size - 1
 
-  lower = chain_to(layers, at, link)
-  chain = completed(layers, lower)
-  reaches_hall(layers, at, link, frame, trials)
-  reaches_landing(layers, lower, frame, trials)
-  chain_fits(chain, frame, trials)
-  chain_has_window(chain, at, frame, trials)
+  require are_built_from(levels, partials, frame, trials) and 0 <= level <= treads
+  require lead_down(partials, frame, trials) and lead_up(levels, 1)
+
+  claim if level > 0 {
+    every at in 0..partials[level].size {
+      partials[level].key_at(at).can_finish(level, frame, treads, trials)
+    }
+  }
+
+  claim if level < treads {
+    every fork in levels[level] {
+      every branch in fork.branches { is_possible(branch.window, level + 1, frame, treads, trials) }
+    }
+  }
+
+  decreases levels.size - level
+
+  if level == treads {
+    prove every partial in partials[level] { partial.can_finish(level, frame, treads, trials) } by {
+      top_is_finished(partial, frame, treads, trials)
+    }
+
+    return
+  }
+
+  level_is_possible(levels, partials, level + 1, frame, trials)
+  prove are_forks_of(levels[level], partials, level, frame, trials)
+  prove every at, fork in levels[level] {
+    every branch in fork.branches {
+      partials[level].key_at(at).can_finish(level, frame, treads, trials)
+        and is_possible(branch.window, level + 1, frame, treads, trials)
+    }
+  } by {
+    branch_is_possible(
+      partials[level].key_at(at),
+      partials[level + 1].key_at(branch.to),
+      level + 1,
+      frame,
+      treads,
+      trials,
+    )
+  }
 }
 
-proof fn each_link_is_possible(layers: [List<Link>], frame: Frame, trials: [Trial]) {
-  require are_laid_right(layers, frame, trials) and lead_down(layers, trials) and lead_up(layers, 1)
-  claim every i, links in layers {
-    every link in links {
-      if stay_within(trials, layers.size) {
-        is_possible(link.from.window(link.to.top), i + 1, frame, layers.size, trials)
+proof fn each_window_is_possible(
+  levels: [List<Fork>],
+  partials: [Set<Partial>],
+  frame: Frame,
+  trials: [Trial],
+) {
+  require are_built_from(levels, partials, frame, trials)
+  require lead_down(partials, frame, trials) and lead_up(levels, 1)
+  claim every i in 0..levels.size - 1 {
+    every window: Window {
+      if has_window(levels[i], window) {
+        is_possible(window, i + 1, frame, levels.size - 1, trials)
       }
     }
   } by {
-    link_is_possible(layers, i, link, frame, trials)
+    level_is_possible(levels, partials, i, frame, trials)
   }
 }

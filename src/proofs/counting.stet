@@ -6,20 +6,20 @@ part of deduction
 // They run from the hall to partial layouts that explain everything, and miss no layout that fits.
 spec fn span_the_stairs(partials: [Set<Partial>], frame: Frame, trials: [Trial]) -> Bool {
   treads = partials.size - 1
-  treads >= 0
-    and partials[0].size == 1
-    and partials[0].key_at(0).is_hall(trials)
+  start_in_hall(partials, trials)
     and (every level in partials {
       every partial in level { partial.has_counts(trials) }
     })
     and (every partial in partials[treads] { partial.explains_all(trials) })
     and every layout: List<Row> {
       if is_layout(layout, frame, treads) and explains(layout, trials) {
-        every tread in 1..partials.size {
-          any partial in partials[tread] { partial.describes(layout, tread, trials) }
-        }
+        every tread, level in partials { has_partial(level, layout, tread, trials) }
       }
     }
+}
+
+spec fn start_in_hall(partials: [Set<Partial>], trials: [Trial]) -> Bool {
+  partials.size > 0 and partials[0].size == 1 and partials[0].key_at(0).is_hall(trials)
 }
 
 // There's one branch for each of these rows that extends this partial layout to one of those above.
@@ -57,6 +57,20 @@ spec fn have_distinct_rows(branches: [Branch]) -> Bool {
   }
 }
 
+// Each of these partial layouts has the fork in the same position.
+spec fn fork_to(
+  below: Set<Partial>,
+  forks: [Fork],
+  frame: Frame,
+  tread: Int,
+  trials: [Trial],
+  above: Set<Partial>,
+) -> Bool {
+  forks.size == below.size and every at, fork in forks {
+    below.key_at(at).branches_to(fork.branches, frame.rows(), tread, trials, above)
+  }
+}
+
 spec fn are_forks_of(
   forks: [Fork],
   partials: [Set<Partial>],
@@ -65,11 +79,7 @@ spec fn are_forks_of(
   trials: [Trial],
 ) -> Bool {
   0 <= level < partials.size - 1
-    and forks.size == partials[level].size
-    and every at, fork in forks {
-      partials[level].key_at(at)
-        .branches_to(fork.branches, frame.rows(), level + 1, trials, partials[level + 1])
-    }
+    and fork_to(partials[level], forks, frame, level + 1, trials, partials[level + 1])
 }
 
 spec fn are_built_from(

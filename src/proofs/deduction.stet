@@ -1,5 +1,5 @@
-// Why no layout that fits the trials is ruled out: it has a link in each layer of the sweep up, and
-// each of those leads to the next, so the sweep down keeps them all.
+// Why no layout that fits the trials is ruled out: the sweep up finds a partial layout for it at
+// each tread, and each of those leads to the next, so the sweep down keeps them all.
 part of deduction
 
 // This is the partial layout that the layout is merged into, once `tread` has been laid.
@@ -9,18 +9,8 @@ spec fn Partial.describes(self, layout: [Row], tread: Int, trials: [Trial]) -> B
     and @unexplained == trials.map(trial => creaks_above(layout, trial.steps, tread))
 }
 
-spec fn has_partial(partials: [Partial], layout: [Row], tread: Int, trials: [Trial]) -> Bool {
+spec fn has_partial(partials: Set<Partial>, layout: [Row], tread: Int, trials: [Trial]) -> Bool {
   any partial in partials { partial.describes(layout, tread, trials) }
-}
-
-spec fn has_link(links: [Link], layout: [Row], tread: Int, trials: [Trial]) -> Bool {
-  any link in links {
-    link.from.describes(layout, tread - 1, trials) and link.to.describes(layout, tread, trials)
-  }
-}
-
-spec fn has_path(layers: [List<Link>], layout: [Row], trials: [Trial]) -> Bool {
-  every i, links in layers { has_link(links, layout, i + 1, trials) }
 }
 
 proof fn each_trial_splits(layout: [Row], trials: [Trial], tread: Int) {
@@ -31,5 +21,19 @@ proof fn each_trial_splits(layout: [Row], trials: [Trial], tread: Int) {
       )
   } by {
     creaks_split(layout, trial.steps, tread)
+  }
+}
+
+proof fn has_each_window(
+  levels: [List<Fork>],
+  partials: [Set<Partial>],
+  frame: Frame,
+  trials: [Trial],
+) {
+  require are_built_from(levels, partials, frame, trials)
+  claim every layout: List<Row> {
+    if is_layout(layout, frame, levels.size - 1) and explains(layout, trials) {
+      every i in 0..levels.size - 1 { has_window(levels[i], window_at(layout, i + 1)) }
+    }
   }
 }
