@@ -103,18 +103,6 @@ pub spec fn Notebook.could_be_silent(self, steps: [Step]) -> Bool {
   }
 }
 
-// Marks some steps as a whole. They can be sure to creak, though none of them is marked creaky.
-pub fn Notebook.mark_together(self, steps: [Step]) -> Mark {
-  proved require every step in steps { @covers(step) }
-  claim (result is :safe) == not @could_creak(steps)
-  claim (result is :creaky) == (@could_creak(steps) and not @could_be_silent(steps))
-
-  if steps.all(step => @mark(step) is :safe) { return :safe }
-
-  proof silent_ways_are_counted(self, steps)
-  if @trellis().count_silent(steps) > 0 { :unknown } else { :creaky }
-}
-
 // The number of these boards' steps that could creak, for all that the trials show.
 pub spec fn Notebook.unproved_along(self, boards: [Board]) -> Int {
   range_list(1, boards.size)

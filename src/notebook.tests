@@ -1,6 +1,6 @@
 import random
 import ./helpers
-import ./model { all_layouts, climbs_from, model_creaks, model_treads }
+import ./model { all_layouts, model_creaks, model_treads }
 import ./stride { Board, Side }
 
 fn notebook(frame: Frame, heard: [(Str, Size)]) -> Notebook {
@@ -60,11 +60,6 @@ fn model_mark(layouts: [List<Int>], step: Step) -> Mark {
   if creaking == 0 { :safe } else if creaking == layouts.size { :creaky } else { :unknown }
 }
 
-fn model_mark_together(layouts: [List<Int>], steps: [Step]) -> Mark {
-  creaking = layouts.count(layout => steps.any(step => model_creaks(layout, step)))
-  if creaking == 0 { :safe } else if creaking == layouts.size { :creaky } else { :unknown }
-}
-
 test "the marks are just those that hold in every layout that fits" {
   (frame, beam_count) = each((Frame.two_beams, 2), (Frame.three_beams, 3))
   var rng = random.new(each(0..30))
@@ -81,35 +76,6 @@ test "the marks are just those that hold in every layout that fits" {
       expect notes.mark(step) == model_mark(layouts, step)
     }
   }
-}
-
-test "every climb is marked as a whole by every layout that fits" {
-  (frame, beam_count) = each((Frame.two_beams, 2), (Frame.three_beams, 3))
-  climbs = helpers.boards("1L 1M 1R 2L 2M 2R").flat_map(first => climbs_from([first]))
-  var hidden_creaks = 0
-  for seed in 0..5 {
-    var rng = random.new(seed), layouts = all_layouts(beam_count), trials = List<Trial>()
-    real = copy layouts[rng.below(layouts.size)]
-    for _ in 0..5 {
-      walked = stride.steps_along(helpers.random_run(model_treads, edit rng))
-      creaks = walked.count(step => model_creaks(real, step))
-      layouts.retain(layout => walked.count(step => model_creaks(layout, step)) == creaks)
-      trials.push(Trial { steps: walked, creaks })
-
-      notes = Notebook(frame, model_treads, trials)
-      for climb in climbs {
-        steps = stride.steps_along(climb)
-        whole = notes.mark_together(steps)
-        expect whole == model_mark_together(layouts, steps)
-        if whole is :creaky and steps.all(step => notes.mark(step) != :creaky) {
-          hidden_creaks += 1
-        }
-      }
-    }
-  }
-
-  // Some of the climbs were ruled out with no one step to blame.
-  expect hidden_creaks > 0
 }
 
 test "each total is counted once for each layout that fits and gives it" {

@@ -4,10 +4,10 @@ import ./chart
 import ./command { Command, Unreadable }
 import ./game { Game, OutOfTrials }
 import ./notebook { Notebook, sure_odds_are_proved }
+import ./review { Review }
 import ./route
 import ./story
 import ./stride { Board, Misstep, is_climb, is_run }
-import ./trellis { max_treads }
 
 pub data Reply { text: Text, ends_game: Bool = false }
 
@@ -47,7 +47,7 @@ pub fn respond(edit game: Game, line: Str) -> Reply? {
 
   // Only a whole climb is reviewed, so no part of one is called manageable or silent.
   claim (story.plan called) == (makes_plan(game, line) or command.parse(line) returns some(:route))
-  claim before story.plan(notes, steps) {
+  claim before Review.new(notes, steps) {
     any climb: List<Board> {
       is_climb(climb, notes.treads) and steps == stride.steps_along(climb)
     }
@@ -55,11 +55,13 @@ pub fn respond(edit game: Game, line: Str) -> Reply? {
 
   // A plan's reply is the review of all its steps, by the notebook as it stands.
   claim if makes_plan(game, line) and command.parse(line) returns some(:plan(climb)) {
-    last story.plan(notes, steps) returned review
+    last Review.new(notes, steps) returned review
       and identical(notes, game.notebook)
       and steps == stride.steps_along(climb)
+      and last story.plan(worded) returned shown
+      and worded == review
       and result is some(reply)
-      and reply.text == review
+      and reply.text == shown
   }
 
   claim if command.parse(line) returns some(:notes) {
@@ -145,22 +147,22 @@ fn walk_trial(edit game: Game, run: [Board]) -> Text {
 
 // This takes just the notebook, so a plan can't serve as a free trial.
 fn review_plan(notebook: Notebook, climb: [Board]) -> Text {
-  proved require notebook.treads <= max_treads
-
   stride.check_climb(climb, notebook.treads)
-  story.plan(notebook, stride.steps_along(climb))
+  story.plan(Review(notebook, stride.steps_along(climb)))
 }
 
 fn show_route(notebook: Notebook) -> Text {
-  proved require 2 <= notebook.treads <= max_treads
+  proved require notebook.treads >= 2
 
   // The best route is named, and then reviewed just as a plan is.
   claim last route.best(_) returned best
     and best.is_best(notebook.ways(), notebook.treads)
-    and last story.plan(notes, steps) returned review
+    and last Review.new(notes, steps) returned review
     and identical(notes, notebook)
     and steps == stride.steps_along(best.climb)
-    and result == "{story.best_route(best.climb)}\n{review}"
+    and last story.plan(worded) returned shown
+    and worded == review
+    and result == "{story.best_route(best.climb)}\n{shown}"
 
   // Nobody is sent on a gamble if their trials prove a climb silent.
   claim before story.best_route(named) {
@@ -178,7 +180,7 @@ fn show_route(notebook: Notebook) -> Text {
     sure_odds_are_proved(notebook, other)
   }
 
-  "{story.best_route(climb)}\n{story.plan(notebook, stride.steps_along(climb))}"
+  "{story.best_route(climb)}\n{story.plan(Review(notebook, stride.steps_along(climb)))}"
 }
 
 fn play_night(game: Game, climb: [Board]) -> Text {

@@ -1,15 +1,15 @@
 // The sentences that the player reads.
 import printf
-import ./beams { Frame, Row, count_giving, shares_beam }
+import ./beams { Frame }
 import ./command { Unreadable }
 import ./design { Flaw }
 import ./game { House, Night, Origin }
 import ./hint { Hint }
 import ./notebook { Mark, Notebook }
+import ./review { Outlook, Review }
 import ./route { Route }
 import ./share { Share }
 import ./stride { Board, Misstep, Step, is_climb, is_step_up, max_run_boards }
-import ./trellis { max_treads }
 
 table beam_names(frame: Frame) -> Str {
   :two_beams   => "two hidden beams, ash and beech"
@@ -112,48 +112,29 @@ pub fn discoveries(before: Notebook, after: Notebook) -> Text {
 
 const hidden_creak = "At least one of the unproved steps must creak."
 
-pub fn plan(notebook: Notebook, steps: [Step]) -> Text {
-  proved require every step in steps { notebook.covers(step) }
-  proved require notebook.treads <= max_treads
-
-  // The plan is judged as a whole, by every layout that fits the trials.
-  spec can_creak = notebook.could_creak(steps)
-  spec must_creak = can_creak and not notebook.could_be_silent(steps)
-  claim last outlook(_) returned said
-    and (said == "and it's sure to be silent")
-      == (every step in steps { notebook.proved_mark(step) is :safe })
-    and (said == "but it's a gamble") == (can_creak and notebook.could_be_silent(steps))
-    and (said == "but it would creak") == must_creak
-
-  // Whoever is promised silence gets it, and no silent climb is ruled out, however the beams lie.
-  claim last outlook(_) returned said and every layout: List<Row> {
-    is_quiet = every step in steps { not shares_beam(layout, step) }
-    if notebook.admits(layout) {
-      not said.contains(if is_quiet { "creak" } else { "silent" })
+pub fn plan(review: Review) -> Text {
+  // Each of the review's lists goes under its own heading.
+  claim before step_lines(mark, listed) {
+    match mark {
+      :safe => listed == review.safe
+      :creaky => listed == review.creaky
+      :unknown => listed == review.unknown
     }
   }
 
-  // Each list has just the plan's steps that have its mark.
-  claim before step_lines(mark, listed) {
-    listed == steps.filter(step => notebook.proved_mark(step) == mark)
-  }
-
-  // Just a gamble is given odds, and they're an exact count of the ways.
-  claim (chance called) == (can_creak and not must_creak)
-  claim before chance(odds) {
-    odds.part == count_giving(notebook.ways(), steps, 0) and odds.whole == notebook.ways().size
-  }
+  // Just a gamble is given odds, and they're the review's.
+  claim (chance called) == (review.outlook is :gamble(_))
+  claim before chance(odds) { review.outlook == :gamble(odds) }
 
   // The outlook and all three lists are shown, and then only a gamble's odds, or a creak that the
   // lists don't account for.
-  claim last outlook(_) returned said
-    and last step_lines(mark: :safe) returned safe_lines
+  claim last step_lines(mark: :safe) returned safe_lines
     and last step_lines(mark: :creaky) returned creaky_lines
     and last step_lines(mark: :unknown) returned other_lines
     and result
-      == "Your legs can manage that, {said}.\n"
+      == "Your legs can manage that, {forecast(review.outlook)}.\n"
         + (safe_lines + creaky_lines + other_lines).join("\n")
-        + if must_creak and every step in steps { notebook.proved_mark(step) is not :creaky } {
+        + if review.outlook is :hidden_creak {
           "\n{hidden_creak}"
         } else if last chance(_) returned odds_line {
           "\n{odds_line}"
@@ -161,26 +142,31 @@ pub fn plan(notebook: Notebook, steps: [Step]) -> Text {
           ""
         }
 
-  whole = notebook.mark_together(steps)
-  lines =
-    Mark.all.flat_map(mark => step_lines(mark, steps.filter(step => notebook.mark(step) == mark)))
-  review = "Your legs can manage that, {outlook(whole)}.\n{lines.join("\n")}"
-  if whole is :unknown { return "{review}\n{chance(notebook.trellis().odds(steps))}" }
-  if whole is :creaky and steps.all(step => notebook.mark(step) is not :creaky) {
-    return "{review}\n{hidden_creak}"
+  lines = step_lines(:safe, review.safe)
+    + step_lines(:creaky, review.creaky)
+    + step_lines(:unknown, review.unknown)
+  text = "Your legs can manage that, {forecast(review.outlook)}.\n{lines.join("\n")}"
+  match review.outlook {
+    :gamble(odds) => "{text}\n{chance(odds)}"
+    :hidden_creak => "{text}\n{hidden_creak}"
+    :silent | :known_creak => text
   }
-
-  review
 }
 
 fn chance(odds: Share) -> Text {
   "It's silent in {odds.percent()} of the ways that the beams could lie."
 }
 
-table outlook(whole: Mark) -> Str {
-  :safe    => "and it's sure to be silent"
-  :creaky  => "but it would creak"
-  :unknown => "but it's a gamble"
+table forecast(outlook: Outlook) -> Str {
+  :silent                       => "and it's sure to be silent"
+  :gamble(_)                    => "but it's a gamble"
+  :known_creak or :hidden_creak => "but it would creak"
+}
+
+claim every outlook: Outlook {
+  (forecast(outlook) == "and it's sure to be silent") == (outlook is :silent)
+    and (forecast(outlook) == "but it's a gamble") == (outlook is :gamble(_))
+    and (forecast(outlook) == "but it would creak") == (outlook is :known_creak | :hidden_creak)
 }
 
 table heading(mark: Mark) -> Str {
