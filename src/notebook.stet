@@ -81,12 +81,31 @@ pub fn Notebook.mark(self, step: Step) -> Mark {
 }
 
 // Returns each pair with this mark once, as a step up, from the bottom of the stairs to the top.
-pub fn Notebook.steps_marked(self, mark: Mark) -> List<Step> {
+fn Notebook.steps_marked(self, mark: Mark) -> List<Step> {
   claim every step: Step {
     result.has(step) == (is_step_up(step, @treads) and @proved_mark(step) == mark)
   }
 
   stride.all_steps_up(@treads).filter(step => @mark(step) == mark)
+}
+
+// The steps that have just been proved.
+pub data Discoveries { safe: List<Step>, creaky: List<Step> }
+
+pub fn Notebook.discoveries_since(self, earlier: Notebook) -> Discoveries {
+  proved require earlier.treads == @treads
+
+  // Each list has just the pairs that have its mark now, and had none before.
+  claim every step: Step {
+    was_unknown = is_step_up(step, @treads) and earlier.proved_mark(step) is :unknown
+    result.safe.has(step) == (was_unknown and @proved_mark(step) is :safe)
+      and result.creaky.has(step) == (was_unknown and @proved_mark(step) is :creaky)
+  }
+
+  Discoveries {
+    safe: @steps_marked(:safe).filter(step => earlier.mark(step) is :unknown),
+    creaky: @steps_marked(:creaky).filter(step => earlier.mark(step) is :unknown),
+  }
 }
 
 // For all that the trials show, one or more of these steps could creak.

@@ -38,9 +38,11 @@ pub fn respond(edit game: Game, line: Str) -> Reply? {
     last story.trial(walked, creaks) returned heard
       and walked == run
       and creaks == game.real_creaks(run)
-      and last story.discoveries(earlier, later) returned news
+      and last Notebook.discoveries_since(later, earlier) returned found
       and identical(earlier, old game.notebook)
       and identical(later, game.notebook)
+      and last story.discoveries(worded) returned news
+      and worded == found
       and result is some(reply)
       and reply.text == "{heard}\n{news}"
   }
@@ -142,7 +144,7 @@ fn obey(edit game: Game, order: Command) -> Reply {
 fn walk_trial(edit game: Game, run: [Board]) -> Text {
   before = game.notebook
   creaks = game.try_run(run)
-  "{story.trial(run, creaks)}\n{story.discoveries(before, game.notebook)}"
+  "{story.trial(run, creaks)}\n{story.discoveries(game.notebook.discoveries_since(before))}"
 }
 
 // This takes just the notebook, so a plan can't serve as a free trial.

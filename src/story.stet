@@ -5,11 +5,11 @@ import ./command { Unreadable }
 import ./design { Flaw }
 import ./game { House, Night, Origin }
 import ./hint { Hint }
-import ./notebook { Mark, Notebook }
+import ./notebook { Discoveries, Mark }
 import ./review { Outlook, Review }
 import ./route { Route }
 import ./share { Share }
-import ./stride { Board, Misstep, Step, is_climb, is_step_up, max_run_boards }
+import ./stride { Board, Misstep, Step, is_climb, max_run_boards }
 
 table beam_names(frame: Frame) -> Str {
   :two_beams   => "two hidden beams, ash and beech"
@@ -81,17 +81,10 @@ fn board_names(boards: [Board]) -> Text { boards.map(board => "{board}").join(" 
 
 const nothing_new = "That settles no new pair yet, but you note it down."
 
-pub fn discoveries(before: Notebook, after: Notebook) -> Text {
-  proved require before.treads == after.treads
-
-  // Each list has just the pairs that have its mark now, and had none before.
+pub fn discoveries(found: Discoveries) -> Text {
+  // Each list goes under its own heading.
   claim before step_lines(mark, listed) {
-    every step: Step {
-      listed.has(step)
-        == (is_step_up(step, after.treads)
-          and after.proved_mark(step) == mark
-          and before.proved_mark(step) is :unknown)
-    }
+    (mark is :safe and listed == found.safe) or (mark is :creaky and listed == found.creaky)
   }
 
   // Both lists are shown, and nothing else.
@@ -103,9 +96,7 @@ pub fn discoveries(before: Notebook, after: Notebook) -> Text {
       result == (safe_lines + creaky_lines).join("\n")
     }
 
-  safe = after.steps_marked(:safe).filter(step => before.mark(step) is :unknown)
-  creaky = after.steps_marked(:creaky).filter(step => before.mark(step) is :unknown)
-  lines = step_lines(:safe, safe) + step_lines(:creaky, creaky)
+  lines = step_lines(:safe, found.safe) + step_lines(:creaky, found.creaky)
   if lines.is_empty() { return nothing_new }
   lines.join("\n")
 }
