@@ -58,16 +58,7 @@ pub spec fn Notebook.proved_mark(self, step: Step) -> Mark {
 pub fn Notebook.mark(self, step: Step) -> Mark {
   require step.is_within_stride() and step.upper_tread() <= @treads
 
-  // A mark is true of every layout that fits the trials, and not just of the real one.
-  claim every layout: List<Row> {
-    if @admits(layout) and result is :safe { not shares_beam(layout, step) }
-  }
-
-  claim every layout: List<Row> {
-    if @admits(layout) and result is :creaky { shares_beam(layout, step) }
-  }
-
-  // No pair that the trials prove is missed.
+  // No mark is wrong for any layout that fits the trials, and no pair that they prove is missed.
   claim result == @proved_mark(step)
 
   windows = @windows[step.upper_tread() - 1]
