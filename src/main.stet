@@ -1,30 +1,14 @@
-// The command line, and the loop that reads and prints lines. Only this module uses ports.
+// The loop that reads and prints lines. Only this module and options.stet use ports.
 must not panic
 
 import cli
 import io
-import system
-import ./design
 import ./game { Game, House, Origin }
+import ./options { Options, program }
 import ./secrecy  // Nothing calls it, but this has it proved with the program.
 import ./session
 import ./staircase { Staircase }
 import ./story
-
-const program = "creaky-stairs"
-
-// A seed that's picked for the player is short, so that it's easy to pass on.
-const random_seeds = 1_000_000
-
-// Study a creaky staircase by day, and climb it silently at night.
-data Options {
-  house: House = :cottage,  // where you live, from easiest to hardest
-  seed: u64?,               // the same seed and house give the same staircase
-  // lay the beams by hand: three letters for each tread, from 1 up, as in ABC,BCA,...
-  beams: Text?,
-} where seed is none or beams is none, "--beams can't be used with --seed"
-
-Options is cli.Cli { house as "--house", beams as "--beams GROUPS" }
 
 // There's one staircase and one climb. Once that has uncovered the beams, no line is answered.
 claim never uses Staircase.build except [Game.new]
@@ -93,35 +77,6 @@ fn play(house: House, origin: Origin) {
   }
 }
 
-fn Options.origin(self) -> Origin {
-  claim if succeeds { result.fits(@house) }
-  claim if @beams is some(text) {
-    succeeds == (design.parse(text, @house.frame, @house.treads) returns _)
-      and if succeeds { result is :by_hand(layout) and design.spells(text, layout) }
-  } else {
-    succeeds and result is :dealt(seed) and (@seed is none or @seed == seed)
-  }
-
-  text = @beams else return :dealt(@seed else u64(Random.below(random_seeds)))
-  :by_hand(design.parse(text, @house.frame, @house.treads))
-}
-
-// The shell splits a value at its spaces, so a stray word is likely to be part of --beams.
-fn explain(take wrong: cli.Error) -> cli.Error {
-  if wrong.reason is not :no_operands or not is_beams_given() { return wrong }
-  cli.invalid(program, "the groups of --beams have just a comma between them, with no spaces")
-}
-
-// This reads the arguments, since there are no Options once a stray word has been refused.
-fn is_beams_given() -> Bool {
-  for argument in Env.args() {
-    if argument == "--" { break }  // Only operands follow.
-    if argument == "--beams" or argument.starts_with("--beams=") { return true }
-  }
-
-  false
-}
-
 fn main() -> u8 {
   // The game is played on the staircase that the options ask for.
   claim before play(house, played) {
@@ -132,13 +87,8 @@ fn main() -> u8 {
       and played == chosen
   }
 
-  options = cli.read<Options>(program) catch e { return cli.report(explain(e)) }
-  origin = options.origin() catch flaw {
-    message = system.unquoted_line(story.flaw(flaw, options.house))
-    return cli.report(cli.invalid(program, message))
-  }
-
-  play(options.house, origin) catch e {
+  (house, origin) = options.read() catch e { return cli.report(e) }
+  play(house, origin) catch e {
     io.print_error("{program}: {e.unquoted()}")
     return 2
   }

@@ -2,7 +2,6 @@
 import printf
 import ./beams { Frame }
 import ./command { Unreadable }
-import ./design { Flaw }
 import ./game { House, Night, Origin }
 import ./hint { Hint }
 import ./notebook { Discoveries, Mark }
@@ -324,23 +323,6 @@ pub fn misstep(reason: Misstep, treads: Size) -> Text {
     :starts_too_high(board) => "You can't reach {board} from the hall. Start on tread 1 or 2."
     :stops_too_low(board) =>
       "You can't reach the landing from {board}. End on tread {treads - 1} or {treads}."
-  }
-}
-
-table initials(frame: Frame) -> Str {
-  :two_beams   => "A and B"
-  :three_beams => "A, B and C"
-}
-
-pub fn flaw(reason: Flaw, house: House) -> Text {
-  letters = initials(house.frame)
-  match reason {
-    :not_three_letters(tread) =>
-      "group {tread} of --beams has to be three letters, with just a comma between groups"
-    :no_such_beam(tread) => "group {tread} of --beams can only use {letters} in the {house.name}"
-    :missing_beam(tread) => "group {tread} of --beams has to use each of {letters}, since every beam passes under every tread"
-    :wrong_height(groups) =>
-      "--beams needs a group for each of the {house.name}'s {house.treads} treads, but has {groups}"
   }
 }
 
