@@ -1,8 +1,6 @@
-import random
 import ./beams { Frame }
-import ./deduction { Trial }
 import ./helpers
-import ./model { all_layouts, model_total, model_treads, tie_key }
+import ./model { Known, draw_afternoon, model_total, model_treads, tie_key }
 import ./notebook { Notebook }
 
 // Lists every sequence of the climb's boards, and keeps those that go from neighbor to neighbor.
@@ -29,16 +27,8 @@ fn model_tally(layouts: [List<Int>], run: [Board]) -> List<Int> {
 }
 
 test "a hint is the best of all trials on the best route, by a count of every layout that fits" {
-  (frame, beam_count) = each((Frame.two_beams, 2), (Frame.three_beams, 3))
-  var rng = random.new(each(0..20))
-  var layouts = all_layouts(beam_count), trials = List<Trial>()
-  real = copy layouts[rng.below(layouts.size)]
-  for _ in 0..6 {
-    walked = stride.steps_along(helpers.random_run(model_treads, edit rng))
-    creaks = model_total(real, walked)
-    layouts.retain(layout => model_total(layout, walked) == creaks)
-    trials.push(Trial { steps: walked, creaks })
-
+  frame = each(Frame.all)
+  for Known { trials, layouts } in draw_afternoon(frame, seed: each(0..20), runs: 6) {
     trellis = Notebook(frame, model_treads, trials).trellis()
     climb = route.best(trellis).climb
     if model_tally(layouts, climb)[0] == layouts.size {

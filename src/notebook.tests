@@ -1,6 +1,5 @@
-import random
 import ./helpers
-import ./model { all_layouts, model_creaks, model_treads }
+import ./model { Known, all_layouts, draw_afternoon, model_creaks, model_total, model_treads }
 import ./stride { Board, Side }
 
 fn notebook(frame: Frame, heard: [(Str, Size)]) -> Notebook {
@@ -61,16 +60,8 @@ fn model_mark(layouts: [List<Int>], step: Step) -> Mark {
 }
 
 test "the marks are just those that hold in every layout that fits" {
-  (frame, beam_count) = each((Frame.two_beams, 2), (Frame.three_beams, 3))
-  var rng = random.new(each(0..30))
-  var layouts = all_layouts(beam_count), trials = List<Trial>()
-  real = copy layouts[rng.below(layouts.size)]
-  for _ in 0..8 {
-    steps = stride.steps_along(helpers.random_run(model_treads, edit rng))
-    creaks = steps.count(step => model_creaks(real, step))
-    layouts.retain(layout => steps.count(step => model_creaks(layout, step)) == creaks)
-    trials.push(Trial { steps, creaks })
-
+  frame = each(Frame.all)
+  for Known { trials, layouts } in draw_afternoon(frame, seed: each(0..30), runs: 8) {
     notes = Notebook(frame, model_treads, trials)
     for step in helpers.all_steps(model_treads) {
       expect notes.mark(step) == model_mark(layouts, step)
@@ -79,20 +70,17 @@ test "the marks are just those that hold in every layout that fits" {
 }
 
 test "each total is counted once for each layout that fits and gives it" {
-  (frame, beam_count) = each((Frame.two_beams, 2), (Frame.three_beams, 3))
-  var rng = random.new(each(0..10))
-  var layouts = all_layouts(beam_count), trials = List<Trial>()
-  real = copy layouts[rng.below(layouts.size)]
-  for _ in 0..8 {
-    steps = stride.steps_along(helpers.random_run(model_treads, edit rng))
-    totals = layouts.map(layout => steps.count(step => model_creaks(layout, step)))
-    for total, ways in Notebook(frame, model_treads, trials).trellis().tally(steps) {
-      expect ways == totals.count(heard => heard == total)
+  frame = each(Frame.all)
+  afternoon = draw_afternoon(frame, seed: each(0..10), runs: 8)
+  var before = Known { trials: [], layouts: all_layouts(frame) }
+  for i, after in afternoon {
+    steps = after.trials[i].steps
+    totals = before.layouts.map(layout => model_total(layout, steps))
+    for total, count in Notebook(frame, model_treads, before.trials).trellis().tally(steps) {
+      expect count == totals.count(heard => heard == total)
     }
 
-    creaks = steps.count(step => model_creaks(real, step))
-    layouts.retain(layout => steps.count(step => model_creaks(layout, step)) == creaks)
-    trials.push(Trial { steps, creaks })
+    before = after
   }
 }
 

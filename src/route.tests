@@ -1,22 +1,11 @@
-import random
 import ./beams { Frame }
-import ./deduction { Trial }
-import ./helpers
-import ./model { all_layouts, climbs_from, model_total, model_treads, tie_key }
+import ./model { Known, all_climbs, draw_afternoon, model_total, model_treads, tie_key }
 import ./notebook { Notebook }
 
 test "the best route is the best of all climbs, by a count of every layout that fits" {
-  (frame, beam_count) = each((Frame.two_beams, 2), (Frame.three_beams, 3))
-  climbs = helpers.boards("1L 1M 1R 2L 2M 2R").flat_map(first => climbs_from([first]))
-  var rng = random.new(each(0..10))
-  var layouts = all_layouts(beam_count), trials = List<Trial>()
-  real = copy layouts[rng.below(layouts.size)]
-  for _ in 0..8 {
-    walked = stride.steps_along(helpers.random_run(model_treads, edit rng))
-    creaks = model_total(real, walked)
-    layouts.retain(layout => model_total(layout, walked) == creaks)
-    trials.push(Trial { steps: walked, creaks })
-
+  frame = each(Frame.all)
+  climbs = all_climbs()
+  for Known { trials, layouts } in draw_afternoon(frame, seed: each(0..10), runs: 8) {
     routes = climbs.map(climb => {
       steps = stride.steps_along(climb)
       silent = layouts.count(layout => model_total(layout, steps) == 0)

@@ -1,5 +1,5 @@
 import ./helpers
-import ./model { all_layouts, climbs_from, model_total, tie_key }
+import ./model { all_climbs, all_layouts, model_total, tie_key }
 
 fn creaks_of(run: Str) -> Int {
   stairs = Staircase { layout: helpers.layout("AAB BAB ABB"), way_up: helpers.boards("1L 2L") }
@@ -45,10 +45,9 @@ test "a seed still deals the same beams and the same way up" {
 }
 
 test "any beams laid by hand have a way up, which is the first of all their silent climbs" {
-  (frame, beam_count) = each((Frame.two_beams, 2), (Frame.three_beams, 3))
-  climbs = helpers.boards("1L 1M 1R 2L 2M 2R").flat_map(first => climbs_from([first]))
-  in_order = climbs.sorted_by(climb => tie_key(climb))
-  for numbers in all_layouts(beam_count) {
+  frame = each(Frame.all)
+  in_order = all_climbs().sorted_by(climb => tie_key(climb))
+  for numbers in all_layouts(frame) {
     layout = numbers.chunks(3)
       .map(row => Row { left: Beam.all[row[0]], middle: Beam.all[row[1]], right: Beam.all[row[2]] })
     expect Staircase.lay(frame, layout).way_up
