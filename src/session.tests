@@ -7,6 +7,13 @@ fn reply_to(lines: [Str], house: House = :cottage, seed: u64 = 7) -> Reply {
   reply else panic("no reply")
 }
 
+// Checks that this line gets just this reply, and costs no trial.
+fn expect_refusal(line: Str, text: Str, house: House = :cottage) {
+  var game = Game(house, :dealt(7))
+  expect respond(edit game, line) == Reply { text }
+  expect game.trials_left() == house.trials
+}
+
 test "a line that's refused says why, and costs nothing" {
   (line, text) = each(
     ("try 1L", "A trial is 2 to 5 boards, as in: try 2M 4M 5L"),
@@ -24,9 +31,7 @@ test "a line that's refused says why, and costs nothing" {
     ("try 2L.", "A trial is 2 to 5 boards, as in: try 2M 4M 5L"),
     ("climb 2L 4L.", "You can't reach the landing from 4L. End on tread 10 or 11."),
   )
-  var game = Game(:cottage, :dealt(7))
-  expect respond(edit game, line) == Reply { text }
-  expect game.trials_left() == 5
+  expect_refusal(line, text)
 }
 
 test "a word with a stray full stop is quoted as it was typed, and costs nothing" {
@@ -38,10 +43,7 @@ test "a word with a stray full stop is quoted as it was typed, and costs nothing
     ("try 2L 4X.", "4X."),
     ("climb 2L 4L 6L 8L 10L...", "10L..."),
   )
-  var game = Game(:cottage, :dealt(7))
-  expect respond(edit game, line)
-    == Reply { text: "\"{word}\" isn't a board. Write its tread and L, M or R, as in 3L." }
-  expect game.trials_left() == 5
+  expect_refusal(line, "\"{word}\" isn't a board. Write its tread and L, M or R, as in 3L.")
 }
 
 test "a board that's written twice running is refused, unless two chains meet on it" {
@@ -58,12 +60,9 @@ test "a board that's written twice running is refused, unless two chains meet on
     ("try-4L 4L-6L", "4L-4L"),
     ("climb 2L-4L 4M-6M 6M-8M 8M-10M", "4L-4M"),
   )
-  var game = Game(:townhouse, :dealt(7))
-  expect respond(edit game, line) == Reply {
-    text: "You can't step {step}. Go one tread and at most one board sideways,\nor two treads straight.",
-  }
-
-  expect game.trials_left() == 6
+  text =
+    "You can't step {step}. Go one tread and at most one board sideways,\nor two treads straight."
+  expect_refusal(line, text, :townhouse)
 }
 
 test "chains that don't meet have a step between them" {
