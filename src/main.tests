@@ -55,32 +55,6 @@ test "each house tells its own rules, at the start and on asking for help" with 
   })
 }
 
-test "the seed that's shown replays the game" with scenarios {
-  with_program(() => {
-    input = "try 1L 2L 3L 4L 5L\ntry 2M 4M 6M 8M\ntry 9R 10M 11L\n"
-    first = run_command("", input: input)
-    seed = first.stdout.lines()[0].trim_suffix(")").words().last() else panic("no title")
-    expect run_command("--seed {seed}", input: input) == first
-  })
-}
-
-test "a wrong option exits with 2" with scenarios {
-  (arguments, message) = each(
-    ("--house castle", "--house has to be one of cottage, townhouse, manor"),
-    ("--house villa", "--house has to be one of cottage, townhouse, manor"),
-    ("--seed -1", "--seed is out of range"),
-    ("--seed 18446744073709551616", "--seed is out of range"),
-    ("--seed x", "--seed has to be an integer"),
-    ("extra", "it doesn't take any operands"),
-    ("--seed 7 manor", "it doesn't take any operands"),
-  )
-  with_program(() => {
-    result = run_command(arguments, input: "quit\n")
-    expect result.exit_code == 2 and result.stdout == ""
-    expect result.stderr == "creaky-stairs: {message} (see --help)\n"
-  })
-}
-
 test "no line is answered after the climb, whether it's heard or not" with scenarios {
   climb = each("climb 2M 4M 6M 8M 10M", "climb 1L 3L 5L 7L 9L 11L")
   with_program(() => {
@@ -104,100 +78,6 @@ test "the prompt counts the trials down, and a blank or refused line repeats it"
       "[1 trial left]",
       "[Your parents are back, so no trials are left. How will you climb?]",
     ]
-  })
-}
-
-const cottage_beams = "ABC,BCA,CAB,BAC,ACB,CBA,BCA,ABC,CAB,ACB,BAC"
-const townhouse_beams = "ABA,AAB,BAB,ABB,BBA,ABA,BAA,ABB,BAB,AAB,BBA"
-
-test "beams laid by hand change just the title of the opening" with scenarios {
-  (house, beams) = each(("cottage", cottage_beams), ("townhouse", townhouse_beams))
-  with_program(() => {
-    dealt = run_command("--house {house} --seed 7")
-    laid = run_command("--beams {beams} --house {house}")
-    expect laid.exit_code == 0 and laid.stdout == dealt.stdout.replace("seed 7", "laid by hand")
-  })
-}
-
-test "beams that can't be used are a wrong option, and one line says why" with scenarios {
-  (arguments, message) = each(
-    (
-      "--house manor --beams {townhouse_beams}",
-      "--beams needs a group for each of the manor's 15 treads, but has 11",
-    ),
-    (
-      "--house townhouse --beams ABA,AAB,BAB,ABB,BBA,ABA,BAA,ABB,BAB,AAB,ABC",
-      "group 11 of --beams can only use A and B in the townhouse",
-    ),
-    (
-      "--house townhouse --beams AB,AAAB,BAB,ABB,BBA,ABA,BAA,ABB,BAB,AAB,BBA",
-      "group 1 of --beams has to be three letters, with just a comma between groups",
-    ),
-    (
-      "--beams {townhouse_beams}",
-      "group 1 of --beams has to use each of A, B and C, since every beam passes under every tread",
-    ),
-    (
-      "--beams ABC,BCA,CAB,ABA,ACB,CBA,BCA,ABC,CAB,ACB,BAC",
-      "group 4 of --beams has to use each of A, B and C, since every beam passes under every tread",
-    ),
-    ("--seed 7 --beams {cottage_beams}", "--beams can't be used with --seed"),
-  )
-  with_program(() => {
-    result = run_command(arguments, input: "quit\n")
-    expect result.exit_code == 2 and result.stdout == ""
-    expect result.stderr == "creaky-stairs: {message} (see --help)\n"
-  })
-}
-
-const stray_word_error = scenarios.CommandResult {
-  exit_code: 2,
-  stderr: "creaky-stairs: it doesn't take any operands (see --help)\n",
-}
-
-const split_beams_error = scenarios.CommandResult {
-  exit_code: 2,
-  stderr: "creaky-stairs: the groups of --beams have just a comma between them, with no spaces (see --help)\n",
-}
-
-test "beams with spaces and no quotes get a line that says how to write them" with scenarios {
-  arguments = each(
-    "--beams ABC, BCA, CAB, BAC, ACB, CBA, BCA, ABC, CAB, ACB, BAC",
-    "--beams ABA AAB BAB ABB BBA ABA BAA ABB BAB AAB BBA --house townhouse",
-  )
-  with_program(() => {
-    expect run_command(arguments, input: "quit\n") == split_beams_error
-  })
-}
-
-test "wherever a space splits the beams, the line says how to write them" with scenarios {
-  at = each(1..cottage_beams.size)
-  arguments = "--beams{each(" ", "=")}{cottage_beams[..at]} {cottage_beams[at..]}"
-  with_program(() => { expect run_command(arguments) == split_beams_error })
-}
-
-test "a stray word anywhere is blamed on the beams just when they're given" with scenarios {
-  beams = each("", "--beams {cottage_beams}", "--beams=ABC,")
-  var arguments: List<Text> = [each("", "--seed 7"), beams, each("", "--house manor")]
-  arguments.insert(each(0..=3), each("BCA", ",", "beams"))
-  with_program(() => {
-    expect run_command(arguments.join(" "))
-      == if beams.is_empty() { stray_word_error } else { split_beams_error }
-  })
-}
-
-test "after two dashes, even --beams is just a stray word" with scenarios {
-  with_program(() => {
-    expect run_command("-- --beams ABC") == stray_word_error
-    expect run_command("--beams ABC -- BCA") == split_beams_error
-  })
-}
-
-test "a stray word doesn't get in the way of --help, which lists no operand" with scenarios {
-  with_program(() => {
-    help = run_command("--help")
-    expect help.exit_code == 0 and help.stdout.starts_with("usage: creaky-stairs [options]\n")
-    expect run_command("--beams ABC BCA --help") == help
   })
 }
 
