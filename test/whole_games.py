@@ -2,6 +2,7 @@
 """Plays whole games with the built program through pipes, a line at a time. Everything that it
 printed is then checked against the beams that it uncovers at the end."""
 import collections
+import dataclasses
 import functools
 import itertools
 import math
@@ -69,6 +70,14 @@ def uncovered_beams(night, treads, letters):
         beams.update((number + side, beam) for side, beam in zip("LMR", row))
     assert len(beams) == 3 * treads
     return beams
+
+
+def count_creaks(beams, boards):
+    return sum(beams[a] == beams[b] for a, b in zip(boards, boards[1:]))
+
+
+def named_route(reply):
+    return re.findall(BOARD, reply.splitlines()[0])
 
 
 def listed_steps(reply):
@@ -170,7 +179,7 @@ def check_plan(review, climb, marks, odds):
 
 def check_hint(hint, route, share):
     """Checks the replies to `hint` and `route`, while a trial was left."""
-    best = re.findall(BOARD, route.splitlines()[0])
+    best = named_route(route)
     if "sure to be silent" in route:
         assert hint == "You need no more trials. Type route to see your climb.\n\n"
         return
@@ -185,12 +194,16 @@ def check_hint(hint, route, share):
     ]
 
 
-def check_pasting(game, route):
-    """The best route gets the same review when it's pasted as a plan, or written out as its steps."""
-    named, review = route.removeprefix("Your best route is ").split("\n", 1)
-    boards = re.findall(BOARD, named)
-    steps = [f"{a}-{b}" for a, b in zip(boards, boards[1:])]
-    assert ask(game, "plan", named) == ask(game, "plan", *steps) == review
+def ways_to_paste(route):
+    """Returns the best route as it's printed, and written out as its steps."""
+    boards = named_route(route)
+    steps = " ".join(f"{a}-{b}" for a, b in zip(boards, boards[1:]))
+    return [route.splitlines()[0].removeprefix("Your best route is "), steps]
+
+
+def check_pasting(route, pasted_plans):
+    review = route.split("\n", 1)[1]
+    assert pasted_plans == [review, review]
 
 
 def check_lesson(night, odds, best, best_odds, took_hint):
@@ -231,75 +244,115 @@ def shortest_silent_climb(beams, treads):
     return next(climb for climb in climbs if is_climb(climb, treads))
 
 
-def play(house, origin, runs, climb):
-    """The origin is a seed, or a value for --beams. Returns the first word of the verdict, and a
-    silent climb."""
-    print(house, origin)
-    by_hand = isinstance(origin, str)
-    option = "--beams" if by_hand else "--seed"
-    treads, letters, _ = HOUSES[house]
+@dataclasses.dataclass
+class Replies:
+    trials: list[str]
+    hint: str  # before the last trial
+    hinted_route: str  # the best route at that time
+    extra_trial: str  # one more than the house allows
+    notes: str
+    plan: str
+    route: str
+    pasted_plans: list[str]
+    night: str
+
+
+def drive(house, origin, runs, climb):
+    """Types one game's lines, and returns the replies."""
+    option = "--beams" if isinstance(origin, str) else "--seed"
     command = [os.environ["PROGRAM"], "--house", house, option, str(origin)]
     with subprocess.Popen(command, stdin=subprocess.PIPE, stdout=subprocess.PIPE, text=True) as game:
         read_reply(game)
-        replies = [ask(game, "try", *run) for run in runs[:-1]]
+        trials = [ask(game, "try", *run) for run in runs[:-1]]
         hint, hinted_route = ask(game, "hint"), ask(game, "route")
-        replies.append(ask(game, "try", *runs[-1]))
-        assert "tiptoe" not in ask(game, "try 1L 2L")
+        trials.append(ask(game, "try", *runs[-1]))
+        extra_trial = ask(game, "try 1L 2L")
         notes = ask(game, "notes")
-        review = ask(game, "plan", *climb)
+        plan = ask(game, "plan", *climb)
         route = ask(game, "route")
-        check_pasting(game, route)
+        pasted_plans = [ask(game, "plan", pasted) for pasted in ways_to_paste(route)]
         night = ask(game, "climb", *climb)
     assert game.returncode == 0
+    return Replies(trials, hint, hinted_route, extra_trial, notes, plan, route, pasted_plans, night)
 
-    beams = uncovered_beams(night, treads, letters)
-    if by_hand:
-        assert beams == dict(zip(all_boards(treads), origin.upper().replace(",", "")))
 
-    def creaks(boards):
-        return sum(beams[a] == beams[b] for a, b in zip(boards, boards[1:]))
-
-    for run, reply in zip(runs, replies):
-        assert (f"You hear {creaks(run)} creak" if creaks(run) else "Not a sound") in reply
-    assert re.findall(r"^Trial (\d+: .*) creaks?$", notes, re.M) == [
-        f"{number}: {' '.join(run)}, {creaks(run)}" for number, run in enumerate(runs, 1)
+def check_totals(replies, runs, beams):
+    totals = [count_creaks(beams, run) for run in runs]
+    for total, reply in zip(totals, replies.trials):
+        assert (f"You hear {total} creak" if total else "Not a sound") in reply
+    assert "tiptoe" not in replies.extra_trial
+    assert re.findall(r"^Trial (\d+: .*) creaks?$", replies.notes, re.M) == [
+        f"{number}: {' '.join(run)}, {total}"
+        for number, (run, total) in enumerate(zip(runs, totals), 1)
     ]
-    marks = printed_marks(replies, notes, treads)
+
+
+def check_marks(marks, beams):
     for pair, is_safe in marks.items():
-        assert is_safe == (creaks(pair) == 0)
+        assert is_safe == (count_creaks(beams, pair) == 0)
 
-    def shares_after(walked):
-        totals = [(run, creaks(run)) for run in walked]
-        ways = count_ways(totals, treads, letters)
-        return lambda *heard: Fraction(count_ways(totals + [heard], treads, letters), ways)
 
-    check_hint(hint, hinted_route, shares_after(runs[:-1]))
-    share = shares_after(runs)
-    best = re.findall(BOARD, route.splitlines()[0])
+def shares_after(runs, beams, house):
+    """Returns a function from some boards and a total to the share of the ways that give it."""
+    treads, letters, _ = HOUSES[house]
+    totals = [(run, count_creaks(beams, run)) for run in runs]
+    ways = count_ways(totals, treads, letters)
+    return lambda *heard: Fraction(count_ways(totals + [heard], treads, letters), ways)
+
+
+def check_odds(replies, climb, marks, share, treads):
+    best = named_route(replies.route)
     assert is_climb(best, treads)
     odds, best_odds = share(climb, 0), share(best, 0)
-    check_plan(review, climb, marks, odds)
-    check_plan(route, best, marks, best_odds)
-    check_lesson(night, odds, best, best_odds, took_hint="You could try" in hint)
+    check_plan(replies.plan, climb, marks, odds)
+    check_plan(replies.route, best, marks, best_odds)
+    check_lesson(replies.night, odds, best, best_odds, took_hint="You could try" in replies.hint)
 
-    steps = list(zip(climb, climb[1:]))
-    check_story(night, climb, is_heard=creaks(climb) > 0)
-    assert re.findall(f"({BOARD})-({BOARD}) +CREAK", night) == list(filter(creaks, steps))
-    assert night.count("CREAK") == creaks(climb)
-    assert ("GROUNDED" in night) == (creaks(climb) > 0)
-    if creaks(climb):
+
+def check_creaks_at_night(night, climb, beams):
+    creaky = [step for step in zip(climb, climb[1:]) if count_creaks(beams, step)]
+    assert re.findall(f"({BOARD})-({BOARD}) +CREAK", night) == creaky
+    assert night.count("CREAK") == len(creaky)
+
+
+def check_ending(night, climb, marks, beams, treads):
+    """Returns the first word of the verdict, and a silent climb."""
+    is_heard = count_creaks(beams, climb) > 0
+    assert ("GROUNDED" in night) == is_heard
+    if is_heard:
         way_up = re.search("would have been silent:\n(.*)", night)[1].split()
-        assert creaks(way_up) == 0 and is_climb(way_up, treads)
-        if by_hand:
-            assert way_up == shortest_silent_climb(beams, treads)
+        assert count_creaks(beams, way_up) == 0 and is_climb(way_up, treads)
         return "GROUNDED", way_up
 
-    if left_to_luck := sum(step not in marks for step in steps):
-        assert f"UNHEARD. A silent climb, with {left_to_luck} step" in night
+    if unproved := sum(step not in marks for step in zip(climb, climb[1:])):
+        assert f"UNHEARD. A silent climb, with {unproved} step" in night
         return "UNHEARD", climb
 
     assert "FLAWLESS" in night
     return "FLAWLESS", climb
+
+
+def check_game(house, origin, runs, climb):
+    """The origin is a seed, or a value for --beams. Returns the first word of the verdict, and a
+    silent climb."""
+    print(house, origin)
+    treads, letters, _ = HOUSES[house]
+    replies = drive(house, origin, runs, climb)
+    beams = uncovered_beams(replies.night, treads, letters)
+    marks = printed_marks(replies.trials, replies.notes, treads)
+
+    check_totals(replies, runs, beams)
+    check_marks(marks, beams)
+    check_hint(replies.hint, replies.hinted_route, shares_after(runs[:-1], beams, house))
+    check_odds(replies, climb, marks, shares_after(runs, beams, house), treads)
+    check_pasting(replies.route, replies.pasted_plans)
+    check_story(replies.night, climb, is_heard=count_creaks(beams, climb) > 0)
+    check_creaks_at_night(replies.night, climb, beams)
+    verdict, way_up = check_ending(replies.night, climb, marks, beams, treads)
+    if isinstance(origin, str):
+        assert beams == dict(zip(all_boards(treads), origin.upper().replace(",", "")))
+        assert verdict != "GROUNDED" or way_up == shortest_silent_climb(beams, treads)
+    return verdict, way_up
 
 
 def up_the_middle(treads):
@@ -311,21 +364,21 @@ for house, (treads, letters, trials) in HOUSES.items():
     for seed in range(40):
         rng = random.Random(seed)
         runs = [random_run(treads, rng) for _ in range(trials)]
-        verdict, way_up = play(house, seed, runs, up_the_middle(treads))
+        verdict, way_up = check_game(house, seed, runs, up_the_middle(treads))
         verdicts.add(verdict)
 
         # Walking some of a climb can rule it out, without showing which step creaks.
         start = rng.randrange(2)
         part = up_the_middle(treads)[start : start + rng.randint(3, 5)]
-        play(house, seed, [part] + runs[1:], up_the_middle(treads))
+        check_game(house, seed, [part] + runs[1:], up_the_middle(treads))
 
         # Play again with the silent climb, after walking none of it, some or all.
         rehearsal = [way_up[at : at + 5] for at in range(0, len(way_up) - 1, 4)][: seed % 4]
-        verdict, _ = play(house, seed, (rehearsal + runs)[:trials], way_up)
+        verdict, _ = check_game(house, seed, (rehearsal + runs)[:trials], way_up)
         assert verdict != "GROUNDED"
         verdicts.add(verdict)
 
-        play(house, random_beams(treads, letters, rng), runs, up_the_middle(treads))
+        check_game(house, random_beams(treads, letters, rng), runs, up_the_middle(treads))
     assert verdicts == {"GROUNDED", "UNHEARD", "FLAWLESS"}
 
-play("manor", 140, HARDEST_RUNS, up_the_middle(15))
+check_game("manor", 140, HARDEST_RUNS, up_the_middle(15))
