@@ -115,6 +115,14 @@ fn replay(name: Str) {
   expect_transcript(bytes.utf8_lossy())
 }
 
+const readme: [u8] = embed "../README.md"
+
+test "the game in README.md runs as it's shown" with scenarios {
+  page = readme.utf8_lossy()
+  (_, some(rest)) = page.cut_text("```text\n") else panic("no game")
+  expect_transcript(rest.cut_text("```").0)
+}
+
 test "a game on beams laid by hand is in the cottage by default" with scenarios {
   replay("default_house.txt")
 }
