@@ -181,8 +181,8 @@ are only tested.
 
 ### You can always win
 - Every staircase, dealt or laid by hand, has a silent climb, and you win if you make it.
-- The climb that you're shown when you're grounded is silent. With `--beams`, it's the shortest one,
-  with ties broken as above. A dealt staircase may have a shorter one.
+- The climb that you're shown when you're grounded is silent. With `--beams`, it's the shortest silent
+  one, with ties broken as above. A dealt staircase may have a shorter one.
 
 ### The stairs don't cheat
 - You play on the one staircase that your options ask for, and its beams never move. A value for

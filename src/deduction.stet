@@ -249,6 +249,8 @@ fn find_forks(
   var kept = Set<Partial>(), forks = List<Fork>()
   for partial in below {
     invariant every done in kept { below.has(done) and not _rest.has(done) }
+
+    // The forks are in the same order as the partial layouts that are kept.
     invariant fork_to(kept, forks, frame, tread, trials, above)
     invariant if tread == 1 { kept.size + _rest.size() == below.size } else { have_branches(forks) }
 

@@ -58,11 +58,6 @@ pub fn stay_alike(edit one: Game, edit other: Game, line: Str) -> ProofOnly<Bool
 
   // Both notebooks gain the same trial, or neither gains one.
   prove if must_agree { one.notebook.trials.size == other.notebook.trials.size }
-  prove if must_agree {
-    one.notebook.trials.last()?.creaks == other.notebook.trials.last()?.creaks
-  }
-
-  prove if must_agree { one.notebook.trials == other.notebook.trials }
   prove if must_agree { look_alike(one, other) }
   proof_only(if must_agree { reply == other_reply and look_alike(one, other) })
 }

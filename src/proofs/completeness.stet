@@ -66,7 +66,6 @@ proof fn reaches_next(below: Partial, next: Partial, tread: Int, frame: Frame, t
     }
   } by {
     next_sums_up(below, next, laid, trials)
-    prove is_layout(laid + [next.top], frame, tread)
   }
 }
 
@@ -83,12 +82,6 @@ spec fn Partial.can_finish(self, tread: Int, frame: Frame, treads: Int, trials: 
 proof fn top_is_finished(top: Partial, frame: Frame, treads: Int, trials: [Trial]) {
   require stay_within(trials, treads) and top.is_laid_right(treads, frame, trials)
   claim top.can_finish(treads, frame, treads, trials)
-
-  prove every laid: List<Row> {
-    if laid.size == treads and top.sums_up(laid, trials) {
-      top.describes(laid, treads, trials) and explains(laid, trials)
-    }
-  }
 }
 
 // The rows that lead to one partial layout can be put under those that lead on from the next.
@@ -137,7 +130,6 @@ proof fn branch_is_possible(
     }
   } by {
     rows_join(laid, below, next, whole, trials)
-    prove is_layout(laid + whole[laid.size..], frame, treads)
   }
 }
 
