@@ -3,7 +3,6 @@
 // A trellis has a level of forks for the hall, and another for each tread. Each branch lays the
 // next tread's row, and leads to a fork on the next level. So a path from the hall to the top level
 // is a layout, and layouts that can go on in the same ways share a fork.
-import arrays
 import ./beams { Row, count_giving, no_row, row_choices }
 import ./share { Share }
 import ./stride { Step, are_steps, max_run_boards }
@@ -81,7 +80,11 @@ const tally_size = max_total + 1
 pub type Tally = [Int; tally_size]
 
 // From a fork on the top level there's one path, which has no steps left to creak.
-const top_tally: Tally = arrays.filled_by(total => Int(total == 0))
+fn top_tally() -> Tally {
+  var tally: Tally = [0; tally_size]
+  tally[0] = 1
+  tally
+}
 
 // Counts the paths by how many of these steps creak. Totals too high for a Tally are left out.
 pub fn Trellis.tally(self, steps: [Step]) -> Tally {
@@ -89,7 +92,7 @@ pub fn Trellis.tally(self, steps: [Step]) -> Tally {
   claim every total, paths in result { paths == @count_giving(steps, total) }
   claim every paths in result { 0 <= paths <= max_paths }
 
-  var tallies: List<Tally> = List.filled(@levels[@treads()].size, top_tally)
+  var tallies: List<Tally> = List.filled(@levels[@treads()].size, top_tally())
   for level in reverse 0..@treads() { tallies = @tally_level(level, steps, tallies) }
 
   proof fits(@treads())
